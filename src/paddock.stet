@@ -1,0 +1,65 @@
+// One paddock's grass. Only this module can change it, by growing it or grazing it.
+import ./amounts { Figure, Mass, weigh }
+
+pub type Paddock {
+  pub readonly name: Text,
+  pub readonly area_ha: Figure,
+  pub readonly residual: Mass,
+  pub readonly starting: Mass,
+  pub readonly grown: Mass,
+  pub readonly eaten: Mass,
+  pub readonly grass: Mass,
+}
+  // **Balance.** Starting grass plus growth, less what's eaten, equals what remains.
+  claim @starting + @grown - @eaten == @grass
+
+  // **Residual.** A paddock may start below its residual, but one that's been grazed never is.
+  claim @eaten == 0 or @grass >= @residual
+
+// Both covers are in kg per hectare.
+pub fn Paddock.new(name: Str, area_ha: Figure, cover: Figure, residual_cover: Figure) -> Paddock {
+  claim result.name == name and result.area_ha == area_ha
+  claim result.starting == area_ha.units * cover.units
+  claim result.residual == area_ha.units * residual_cover.units
+  claim result.grown == 0 and result.eaten == 0
+
+  grass = weigh(area_ha, cover)
+  residual = weigh(area_ha, residual_cover)
+  Paddock { name, area_ha, residual, starting: grass, grown: 0, eaten: 0, grass }
+}
+
+// Returns what there is to eat: all the grass above the residual.
+pub fn Paddock.feed(self) -> Mass {
+  claim if @grass <= @residual { result == 0 } else { @residual + result == @grass }
+
+  max(@grass - @residual, 0)
+}
+
+// Whether this is the same field as `other`, whatever has grown or been eaten since.
+pub spec fn Paddock.is_same_field(self, other: Paddock) -> Bool {
+  @name == other.name
+    and @area_ha == other.area_ha
+    and @residual == other.residual
+    and @starting == other.starting
+}
+
+pub fn Paddock.grow(edit self, kg_per_ha: Figure) {
+  claim @grown == old @grown + @area_ha.units * kg_per_ha.units
+  claim @eaten == old @eaten and @is_same_field(old self)
+
+  growth = weigh(@area_ha, kg_per_ha)
+  @grown += growth
+  @grass += growth
+}
+
+// Feeds a herd that wants this much, and returns what it ate.
+pub fn Paddock.graze(edit self, wanted: Mass) -> Mass {
+  claim result == min(wanted, (old self).feed())
+  claim @eaten == old @eaten + result
+  claim @grown == old @grown and @is_same_field(old self)
+
+  meal = min(wanted, @feed())
+  @eaten += meal
+  @grass -= meal
+  meal
+}
