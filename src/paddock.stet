@@ -1,4 +1,5 @@
-// One paddock's grass. Only this module can change it, by growing it or grazing it.
+// One paddock's grass and rest. Only this module can change the grass, by growing it or grazing it.
+import time { Date }
 import ./amounts { Figure, Mass, weigh }
 
 pub type Paddock {
@@ -9,6 +10,7 @@ pub type Paddock {
   pub readonly grown: Mass,
   pub readonly eaten: Mass,
   pub readonly grass: Mass,
+  pub readonly last_grazed: Date?,  // When the herd last left, if it ever has.
 }
   // **Balance.** Starting grass plus growth, less what's eaten, equals what remains.
   claim @starting + @grown - @eaten == @grass
@@ -17,15 +19,21 @@ pub type Paddock {
   claim @eaten == 0 or @grass >= @residual
 
 // Both covers are in kg per hectare.
-pub fn Paddock.new(name: Str, area_ha: Figure, cover: Figure, residual_cover: Figure) -> Paddock {
-  claim result.name == name and result.area_ha == area_ha
+pub fn Paddock.new(
+  name: Str,
+  area_ha: Figure,
+  cover: Figure,
+  residual_cover: Figure,
+  last_grazed: Date? = none,
+) -> Paddock {
+  claim result.name == name and result.area_ha == area_ha and result.last_grazed == last_grazed
   claim result.starting == area_ha.units * cover.units
   claim result.residual == area_ha.units * residual_cover.units
   claim result.grown == 0 and result.eaten == 0
 
   grass = weigh(area_ha, cover)
   residual = weigh(area_ha, residual_cover)
-  Paddock { name, area_ha, residual, starting: grass, grown: 0, eaten: 0, grass }
+  Paddock { name, area_ha, residual, starting: grass, grown: 0, eaten: 0, grass, last_grazed }
 }
 
 // Returns what there is to eat: all the grass above the residual.
@@ -45,7 +53,7 @@ pub spec fn Paddock.is_same_field(self, other: Paddock) -> Bool {
 
 pub fn Paddock.grow(edit self, kg_per_ha: Figure) {
   claim @grown == old @grown + @area_ha.units * kg_per_ha.units
-  claim @eaten == old @eaten and @is_same_field(old self)
+  claim @eaten == old @eaten and @last_grazed == old @last_grazed and @is_same_field(old self)
 
   growth = weigh(@area_ha, kg_per_ha)
   @grown += growth
@@ -56,10 +64,23 @@ pub fn Paddock.grow(edit self, kg_per_ha: Figure) {
 pub fn Paddock.graze(edit self, wanted: Mass) -> Mass {
   claim result == min(wanted, (old self).feed())
   claim @eaten == old @eaten + result
-  claim @grown == old @grown and @is_same_field(old self)
+  claim @grown == old @grown and @last_grazed == old @last_grazed and @is_same_field(old self)
 
   meal = min(wanted, @feed())
   @eaten += meal
   @grass -= meal
   meal
+}
+
+pub fn Paddock.start_rest(edit self, today: Date) {
+  claim @last_grazed == today
+  claim @grown == old @grown and @eaten == old @eaten and @is_same_field(old self)
+
+  @last_grazed = today
+}
+
+// The day that the herd leaves and the day that it returns aren't days of rest.
+pub fn Paddock.is_rested(self, today: Date, rest_days: Int) -> Bool {
+  left = @last_grazed else return true
+  time.days_between(left, today) > rest_days
 }

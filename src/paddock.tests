@@ -17,3 +17,14 @@ test "a paddock that starts below its residual has to grow past it first" {
   paddock.grow(30)
   expect paddock.graze(100 * kilogram) == 20 * kilogram
 }
+
+fn march(day: Int) -> Date { Date.of(2027, 3, day) else panic("that's a date") }
+
+test "a rest is counted in whole days without the herd" {
+  var paddock = Paddock("Top", 2, cover: 1600, residual_cover: 1500)
+  expect paddock.is_rested(march(1), 1000)
+
+  paddock.start_rest(march(1))
+  expect not paddock.is_rested(march(21), 20) and paddock.is_rested(march(22), 20)
+  expect not paddock.is_rested(march(1), 0) and paddock.is_rested(march(2), 0)
+}

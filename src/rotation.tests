@@ -1,0 +1,23 @@
+fn march(day: Int) -> Date { Date.of(2027, 3, day) else panic("that's a date") }
+
+test "the most to eat is the weight above the residual, and not the highest cover" {
+  tall = Paddock("Tall", 1, cover: 3000, residual_cover: 1500)
+  wide = Paddock("Wide", 4, cover: 2000, residual_cover: 1500)
+  vast = Paddock("Vast", 50, cover: 2000, residual_cover: 1990)
+  expect best_paddock([tall, wide, vast], march(1), 20) == 1
+}
+
+test "a tie goes to the paddock that's listed first" {
+  small = Paddock("Small", 1, cover: 2500, residual_cover: 1500)
+  large = Paddock("Large", 2, cover: 2000, residual_cover: 1500)
+  expect best_paddock([small, large], march(1), 20) == 0
+  expect best_paddock([large, small], march(1), 20) == 0
+}
+
+test "a paddock that's resting or bare is passed over" {
+  resting = Paddock("Resting", 9, cover: 3000, residual_cover: 1500, last_grazed: march(1))
+  bare = Paddock("Bare", 9, cover: 1500, residual_cover: 1500)
+  expect best_paddock([resting, bare], march(21), 20) is none
+  expect best_paddock([resting, bare], march(22), 20) == 0
+  expect best_paddock([], march(22), 20) is none
+}
