@@ -1,0 +1,77 @@
+import ./amounts { kilogram }
+import ./seasons { MonthDay, Season }
+
+fn march(day: Int) -> Date { Date.of(2027, 3, day) else panic("that's a date") }
+
+fn from_march<T: Plain>(day: time.Day, value: T) -> Season<T> {
+  Season { starts: MonthDay { month: 3, day }, value }
+}
+
+// One hectare, with this many kilograms to eat.
+fn field(feed: Figure, last_grazed: Date? = none) -> Paddock {
+  Paddock("Field", 1, cover: feed + 1500, residual_cover: 1500, last_grazed: last_grazed)
+}
+
+// The herd needs 100 kg a day.
+fn farm_of(take paddocks: List<Paddock>, growth: Figure = 0, rest: RestDays = 20) -> Farm {
+  Farm {
+    paddocks,
+    daily_need: 100 * kilogram,
+    growth: [from_march(1, growth)],
+    rest: [from_march(1, rest)],
+  }
+}
+
+// Lists each move's day of the month, and the paddock that it's to.
+fn Projection.route(self) -> List<(Int, Int)> {
+  @moves.map(move => (Int(move.date.day), Int(move.to)))
+}
+
+fn short(day: Int, kg: Int) -> Shortfall { Shortfall { date: march(day), amount: kg * kilogram } }
+
+test "the herd stays until its paddock is bare, and finishes that day's meal in the next" {
+  projection = project(farm_of([field(200), field(250)]), march(1), march(6))
+  expect projection.moves == [
+    Move { date: march(1), from: none, to: 1, feed: 250 * kilogram },
+    Move { date: march(3), from: 1, to: 0, feed: 200 * kilogram },
+  ]
+  expect projection.shortfalls == [short(5, 50), short(6, 100)]
+}
+
+test "a herd that has had enough doesn't move until the next day" {
+  projection = project(farm_of([field(100), field(100)]), march(1), march(2))
+  expect projection.route() == [(1, 0), (2, 1)] and projection.shortfalls.is_empty()
+}
+
+test "the herd may move several times in a day" {
+  projection = project(farm_of([field(20), field(40), field(30)]), march(1), march(1))
+  expect projection.route() == [(1, 1), (1, 2), (1, 0)]
+  expect projection.shortfalls == [short(1, 10)]
+}
+
+test "grass grows before the herd eats, and a herd with nowhere to go eats the regrowth" {
+  projection = project(farm_of([field(0)], growth: 30), march(1), march(2))
+  expect projection.route() == [(1, 0)]
+  expect projection.shortfalls == [short(1, 70), short(2, 70)]
+}
+
+test "the herd goes short sooner than cut a rest short" {
+  farm = farm_of([field(5000, last_grazed: march(1))], rest: 2)
+  projection = project(farm, march(2), march(4))
+  expect projection.shortfalls == [short(2, 100), short(3, 100)]
+  expect projection.route() == [(4, 0)]
+}
+
+test "a rest is judged by the table's value on the day of return" {
+  farm = farm_of([field(5000, last_grazed: march(1))])
+  lengthens = Farm { ..farm, rest: [from_march(1, 5), from_march(7, 10)] }
+  expect project(lengthens, march(2), march(20)).route() == [(12, 0)]
+
+  shortens = Farm { ..farm, rest: [from_march(1, 30), from_march(7, 2)] }
+  expect project(shortens, march(2), march(20)).route() == [(7, 0)]
+}
+
+test "a herd that needs nothing never moves" {
+  projection = project(Farm { ..farm_of([field(100)]), daily_need: 0 }, march(1), march(9))
+  expect projection.moves.is_empty() and projection.shortfalls.is_empty()
+}
