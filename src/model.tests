@@ -1,0 +1,129 @@
+// Compares a projection with a slow, plain model of SPEC.md and NOTES.md, which works in whole
+// kilograms and shares no code with it. The numbers are few and small, so that ties are common.
+import time { Date }
+import ./amounts { Number, kilogram }
+import ./paddock { Paddock }
+import ./projection { Farm, RestDays, project }
+import ./seasons { MonthDay, Season }
+
+type Small = Int where 0 <= it <= 6
+type Area = Int where 1 <= it <= 3
+type Few<T> = List<T> where 1 <= it.size <= 5
+
+data Field { area: Area, cover: Small, residual: Small, days_since_grazed: Small? }
+
+// These starts lie around New Year and the leap day, which every run passes through.
+table Start | month: time.Month | day: time.Day {
+  autumn    | 10                | 1
+  year_end  | 12                | 31
+  new_year  | 1                 | 1
+  january   | 1                 | 15
+  leap_day  | 2                 | 29
+  march     | 3                 | 1
+}
+
+data Row { start: Start, value: Small }
+
+data World { fields: Few<Field>, need: Small, growth: Few<Row>, rest: Few<Row>, is_leap_year: Bool }
+
+data Outcome {
+  moves: List<(Date, Int)> = [],
+  shortfalls: List<(Date, i128)> = [],
+  remaining: List<i128> = [],
+}
+
+const day_count = 80
+
+fn World.date(self, day: Int) -> Date {
+  first = Date.of(if @is_leap_year { 2027 } else { 2026 }, 12, 20) else panic("that's a date")
+  first.plus_days(day) else panic("that's near the first day")
+}
+
+// Walks back through a leap year's calendar until it meets the start of a season.
+fn look_up(rows: [Row], date: Date) -> Int {
+  var day = Date.of(2028, date.month, date.day) else panic("a leap year has every day")
+  loop {
+    for row in rows {
+      if row.start.month == day.month and row.start.day == day.day { return row.value }
+    }
+
+    day = day.plus_days(-1) else panic("a season starts within a few years")
+  }
+}
+
+fn World.expected(self) -> Outcome {
+  var outcome = Outcome {}, herd_in: Int? = none
+  var grass: List<Int> = @fields.map(field => field.area * field.cover * 10)
+  floors = @fields.map(field => field.area * field.residual * 10)
+
+  // The whole days for which each paddock has stood empty. It's -1 on the day that the herd leaves.
+  var rested: List<Int> = @fields.map(field => (field.days_since_grazed else 1000) - 1)
+  for day in 0..day_count {
+    date = @date(day)
+    for i, field in @fields { grass[i] += field.area * look_up(@growth, date) }
+
+    // The herd eats a kilogram at a time.
+    var missed = 0
+    for _ in 0..@need * 7 {
+      if herd_in is not some(here) or grass[here] <= floors[here] {
+        var best: Int? = none, most = 0
+        for i in 0..@fields.size {
+          if rested[i] >= look_up(@rest, date) and grass[i] - floors[i] > most {
+            best = i
+            most = grass[i] - floors[i]
+          }
+        }
+
+        next = best else {
+          missed += 1
+          continue
+        }
+
+        if herd_in is some(left) { rested[left] = -1 }
+        herd_in = next
+        outcome.moves.push((date, next))
+      }
+
+      grass[herd_in else panic("the herd has found a paddock")] -= 1
+    }
+
+    if missed > 0 { outcome.shortfalls.push((date, missed * kilogram)) }
+    for edit days in rested { days += 1 }
+  }
+
+  outcome.remaining = grass.map(kg => i128(kg) * kilogram)
+  outcome
+}
+
+fn Row.starts(self) -> MonthDay { MonthDay { month: @start.month, day: @start.day } }
+
+fn World.actual(self) -> Outcome {
+  farm = Farm {
+    paddocks: @fields.map(
+      field => Paddock(
+        "Field",
+        Number(field.area),
+        cover: Number(field.cover * 10),
+        residual_cover: Number(field.residual * 10),
+        last_grazed: field.days_since_grazed.map(days => @date(-days)),
+      )
+    ),
+    daily_need: @need * 7 * kilogram,
+    growth: @growth.map(row => Season<amounts.Figure> {
+      starts: row.starts(),
+      value: Number(row.value),
+    }),
+    rest: @rest.map(row => Season<RestDays> { starts: row.starts(), value: row.value }),
+  }
+
+  projection = project(farm, @date(0), @date(day_count - 1))
+  Outcome {
+    moves: projection.moves.map(move => (move.date, Int(move.to))),
+    shortfalls: projection.shortfalls.map(short => (short.date, i128(short.amount))),
+    remaining: projection.paddocks.map(paddock => i128(paddock.grass)),
+  }
+}
+
+test "a projection matches a plain model" (world: World) {
+  expect world.actual() == world.expected()
+}
