@@ -1,0 +1,153 @@
+// Reads a farm from its five CSV files. Every value is checked here, as it comes in.
+import csv
+import time { Date }
+import unicode
+import ./amounts { Conversion, Figure, Mass, Number, max_figure, weigh }
+import ./paddock { Paddock }
+import ./projection { Farm, RestDays }
+import ./seasons { MonthDay, Season, Seasons }
+
+pub type Sheet = paddocks | herd | conversion | growth | rest
+
+pub fn Sheet.file_name(self) -> Text { "{@name}.csv" }
+
+// `line` is none if the fault is in the file as a whole.
+pub data BadSheet { sheet: Sheet, line: Int?, message: Text }
+
+type Area = Number where 0 < it <= max_figure
+type HeadCount = Int where 0 <= it <= max_figure
+
+data PaddockRow {
+  name: Text,
+  area_ha: Area,
+  cover_kg_ha: Figure,
+  residual_cm: Figure,
+  last_grazed: Date?,
+}
+
+data HerdRow { count: HeadCount, appetite_kg: Figure }
+data ConversionRow { kg_ha_per_cm: Figure, base_kg_ha: Number }
+data GrowthRow { month: Int, day: Int, growth_kg_ha: Figure }
+data RestRow { month: Int, day: Int, rest_days: RestDays }
+
+PaddockRow is csv.Csv
+HerdRow is csv.Csv
+ConversionRow is csv.Csv
+GrowthRow is csv.Csv
+RestRow is csv.Csv
+
+fn refuse(sheet: Sheet, line: Int?, message: Str) -> never {
+  fail BadSheet { sheet, line, message }
+}
+
+// Returns each row with its line number. There's always at least one.
+fn read_rows<T: csv.Csv + Owned>(sheet: Sheet, text: Str) -> List<(Int, T)> {
+  rows = decode_rows<T>(sheet, text) catch e {
+    match e {
+      csv.ParseError(bad) => refuse(sheet, bad.line, "{bad.kind.message()}")
+      csv.RecordError(bad) => refuse(sheet, bad.line, "{bad.column}: {bad.message}")
+      BadSheet(bad) => fail bad
+    }
+  }
+
+  if rows.is_empty() { refuse(sheet, none, "there are no rows") }
+  rows
+}
+
+fn decode_rows<T: csv.Csv + Owned>(sheet: Sheet, text: Str) -> List<(Int, T)> {
+  var reader = csv.named_reader(text, ',')
+  reader.rename_columns(name => name.trim().lower_ascii())
+  for column in csv.column_names<T>() {
+    if not reader.names.has(column) { refuse(sheet, none, "there's no column called {column}") }
+  }
+
+  var rows = List<(Int, T)>()
+  while reader.next() {
+    if reader.row.all(cell => cell.is_blank()) { continue }  // A spreadsheet's empty row.
+    rows.push((reader.line, reader.decode<T>(csv.RecordOptions { trim_cells: true })))
+  }
+
+  rows
+}
+
+fn read_conversion(text: Str) -> Conversion {
+  rows = read_rows<ConversionRow>(:conversion, text)
+  if rows.get(1) is some((line, _)) {
+    refuse(:conversion, line, "there can only be one conversion")
+  }
+
+  (_, row) = rows[0]
+  Conversion { cover_per_cm: row.kg_ha_per_cm, base_cover: row.base_kg_ha }
+}
+
+fn read_paddocks(text: Str, conversion: Conversion, first_day: Date) -> List<Paddock> {
+  var paddocks = List<Paddock>(), names = Set<Text>()
+  for (line, row) in read_rows<PaddockRow>(:paddocks, text) {
+    name = unicode.trim(row.name)
+    if name.is_empty() { refuse(:paddocks, line, "name: can't be blank") }
+    if not names.add(unicode.name_key(name)) {
+      refuse(:paddocks, line, "there's already a paddock called {name}")
+    }
+
+    if row.last_grazed is some(date) and date > first_day {
+      refuse(:paddocks, line, "last_grazed: can't be after the first day, {first_day}")
+    }
+
+    residual_cover = conversion.cover(row.residual_cm) else {
+      refuse(:paddocks, line, "residual_cm: must convert to a cover from 0 to {max_figure}")
+    }
+
+    paddocks.push(Paddock(name, row.area_ha, row.cover_kg_ha, residual_cover, row.last_grazed))
+  }
+
+  paddocks
+}
+
+fn read_daily_need(text: Str) -> Mass {
+  var need: Mass = 0
+  for (_, row) in read_rows<HerdRow>(:herd, text) {
+    need += weigh(Number(row.count), row.appetite_kg)
+  }
+
+  need
+}
+
+// `parts` gives a row's month, day and value.
+fn read_seasons<Row: csv.Csv + Owned, T: Plain>(
+  sheet: Sheet,
+  text: Str,
+  parts: fn(Row) -> (Int, Int, T),
+) -> Seasons<T> {
+  var found = List<Season<T>>()
+  for (line, row) in read_rows<Row>(sheet, text) {
+    (month, day, value) = parts(row)
+    starts =
+      MonthDay.of(month, day) else refuse(sheet, line, "there's no day {day} in month {month}")
+    if found.any(season => season.starts == starts) {
+      refuse(sheet, line, "another season starts on the same day")
+    }
+
+    found.push(Season { starts, value })
+  }
+
+  found
+}
+
+// Returns the farm on the morning of `first_day`. `text_of` gives each file's contents.
+pub fn read_farm<E>(first_day: Date, text_of: fn(Sheet) -> Text fails E) -> Farm {
+  conversion = read_conversion(text_of(:conversion))
+  Farm {
+    paddocks: read_paddocks(text_of(:paddocks), conversion, first_day),
+    daily_need: read_daily_need(text_of(:herd)),
+    growth: read_seasons<GrowthRow, Figure>(
+      :growth,
+      text_of(:growth),
+      row => (row.month, row.day, row.growth_kg_ha),
+    ),
+    rest: read_seasons<RestRow, RestDays>(
+      :rest,
+      text_of(:rest),
+      row => (row.month, row.day, row.rest_days),
+    ),
+  }
+}

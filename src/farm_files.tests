@@ -1,0 +1,110 @@
+import ./amounts { kilogram }
+
+const first_day = Date { year: 2027, month: 3, day: 1 }
+
+table header(sheet: Sheet) -> Str {
+  :paddocks   => "name,area_ha,cover_kg_ha,residual_cm,last_grazed\n"
+  :herd       => "name,count,appetite_kg\n"
+  :conversion => "kg_ha_per_cm,base_kg_ha\n"
+  :growth     => "month,day,growth_kg_ha\n"
+  :rest       => "month,day,rest_days\n"
+}
+
+table good_rows(sheet: Sheet) -> Str {
+  :paddocks   => "Top,2.5,2400,4,\n\"Mill, east\",1,1800,5,2027-03-01\n"
+  :herd       => "Cows,10,16.5\nBull,1,20\n"
+  :conversion => "250,-500\n"
+  :growth     => "10,1,12.5\n3,15,60\n"
+  :rest       => "1,1,21\n"
+}
+
+fn good_text(sheet: Sheet) -> Text { "{header(sheet)}{good_rows(sheet)}" }
+
+// Reads a good farm, but for one file.
+fn read_with(changed: Sheet, text: Str) -> Farm {
+  read_farm(first_day, sheet => if sheet == changed { "{text}" } else { good_text(sheet) })
+}
+
+fn fault(sheet: Sheet, rows: Str) -> Text {
+  _ = read_with(sheet, "{header(sheet)}{rows}") catch e {
+    expect e.sheet == sheet
+    return if e.line is some(line) { "{line}: {e.message}" } else { e.message }
+  }
+
+  "no fault"
+}
+
+test "every column reaches the farm" {
+  expect read_farm(first_day, good_text) == Farm {
+    paddocks: [
+      Paddock("Top", 2.5, cover: 2400, residual_cover: 500),
+      Paddock("Mill, east", 1, cover: 1800, residual_cover: 750, last_grazed: first_day),
+    ],
+    daily_need: 185 * kilogram,
+    growth: [
+      Season { starts: MonthDay { month: 10, day: 1 }, value: 12.5 },
+      Season { starts: MonthDay { month: 3, day: 15 }, value: 60 },
+    ],
+    rest: [Season { starts: MonthDay { month: 1, day: 1 }, value: 21 }],
+  }
+}
+
+test "a file may be as untidy as a spreadsheet leaves it" {
+  text = "\u{feff}Notes, Appetite_kg ,COUNT\r\nin calf, 12 , 3\r\n,,\r\n\r\n"
+  expect read_with(:herd, text).daily_need == 36 * kilogram
+}
+
+test "a misspelled column is refused, even one whose cells may be blank" {
+  expect read_with(
+    :paddocks,
+    "name,area_ha,cover_kg_ha,residual_cm,last_grazd\nA,1,1,4,\n",
+  ) fails BadSheet { message: "there's no column called last_grazed", .. }
+}
+
+test "a file with no rows is refused" {
+  expect fault(each(Sheet.all), "") == "there are no rows"
+  expect read_with(:herd, "") fails BadSheet { message: "there's no column called count", .. }
+}
+
+test "a bad paddock is refused" {
+  expect fault(:paddocks, " ,1,1,4,") == "2: name: can't be blank"
+  expect fault(:paddocks, "Top,1,1,4,\ntop,1,1,4,") == "3: there's already a paddock called top"
+  expect fault(:paddocks, "A,1,1,4,2027-03-02")
+    == "2: last_grazed: can't be after the first day, 2027-03-01"
+  expect fault(:paddocks, "A,1,1,1.9,")
+    == "2: residual_cm: must convert to a cover from 0 to 10000000"
+}
+
+test "a bad cell is refused" {
+  expect fault(:paddocks, "A,0,1,4,") == "2: area_ha: must be more than 0 and at most 10000000"
+  expect fault(:paddocks, "A,1.00001,1,4,")
+    == "2: area_ha: must be a number with at most 4 decimal places"
+  expect fault(:paddocks, "A,1,2,400,4,")
+    == "2: a row has a different number of cells than the header"
+  expect fault(:paddocks, "A,1,1,4,1/2/2027")
+    == "2: last_grazed: must be a date, such as 2026-01-02"
+  expect fault(:paddocks, "A,1,,4,")
+    == "2: cover_kg_ha: is empty, but must be a number with at most 4 decimal places"
+  expect fault(:herd, "A,1.5,1") == "2: count: must be a whole number"
+  expect fault(:herd, "A,1,10000001") == "2: appetite_kg: must be 0 to 10000000"
+  expect fault(:growth, "1,1,-1") == "2: growth_kg_ha: must be 0 to 10000000"
+  expect fault(:rest, "1,1,-1") == "2: rest_days: must be at least 0"
+}
+
+test "a table can't be ambiguous, or name a day that doesn't exist" {
+  expect fault(:conversion, "250,0\n200,0") == "3: there can only be one conversion"
+  expect fault(:growth, "3,1,5\n4,1,5\n3,1,6") == "4: another season starts on the same day"
+  expect fault(:rest, "4,31,5") == "2: there's no day 31 in month 4"
+}
+
+// Changes one byte of a good file, or cuts the file off there.
+test "a damaged file is read or refused, and never causes a panic" (
+  sheet: Sheet,
+  position: u16,
+  new_byte: u8?,
+) {
+  var damaged = good_text(sheet).into_bytes()
+  at = Int(position) % damaged.size
+  if new_byte is some(byte) { damaged[at] = byte } else { damaged.truncate(at) }
+  _ = read_with(sheet, damaged.utf8_lossy()) catch _ { return }
+}
