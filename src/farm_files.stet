@@ -14,6 +14,11 @@ pub fn Sheet.file_name(self) -> Text { "{@name}.csv" }
 // `line` is none if the fault is in the file as a whole.
 pub data BadSheet { sheet: Sheet, line: Int?, message: Text }
 
+pub fn BadSheet.describe(self) -> Text {
+  line = @line else return "{@sheet.file_name()}: {@message}"
+  "{@sheet.file_name()}, line {line}: {@message}"
+}
+
 type Area = Number where 0 < it <= max_figure
 type HeadCount = Int where 0 <= it <= max_figure
 
