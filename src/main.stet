@@ -1,4 +1,4 @@
-// grazing FARM --from DATE --to DATE
+// grazing FARM --from DATE --to DATE [--start-in PADDOCK]
 //
 // Reads a farm's files, projects its grazing and prints the report. Only this module uses ports.
 import cli
@@ -15,9 +15,12 @@ data Options {
   farm: cli.File,
   from: time.Date,  // the first day, as YYYY-MM-DD
   to: time.Date,    // the last day, as YYYY-MM-DD
+  start_in: Text?,  // the paddock that the herd is in already, if any
 } where from <= to, "--to is before --from"
 
-Options is cli.Cli { farm as "FARM", from as "--from DATE", to as "--to DATE" }
+Options is cli.Cli {
+  farm as "FARM", from as "--from DATE", to as "--to DATE", start_in as "--start-in PADDOCK"
+}
 
 const bad_input: u8 = 2
 const lost_output: u8 = 3
@@ -34,11 +37,17 @@ fn complain(exit_code: u8, message: Str) -> u8 {
 
 fn main() -> u8 {
   options = cli.read<Options>("grazing") catch e { return cli.report(e) }
-  farm = read_farm(options) catch e {
+  var farm = read_farm(options) catch e {
     return match e {
       BadSheet(bad) => complain(bad_input, bad.describe())
       io.Error(unreadable) => complain(bad_input, unreadable.unquoted())
     }
+  }
+
+  if options.start_in is some(name) {
+    at = farm.find(name)
+      else return complain(bad_input, "--start-in: there's no paddock called {name}")
+    farm.herd_in = at
   }
 
   text = report.write(projection.project(farm, options.from, options.to), options.from)

@@ -51,6 +51,17 @@ test "a farm's files become a report" with scenarios {
   })
 }
 
+test "the herd can start in a paddock, even one that it couldn't move to" with scenarios {
+  with_farm(() => {
+    output = run_command("{three_days} --start-in mill").stdout
+    expect output.contains("The grass lasts") and output.contains("Moves\nNone.\n")
+    expect output.contains("Mill        4,000     80    300      3,780     3,000\n")
+
+    expect run_command("{three_days} --start-in Moor")
+      == refusal("--start-in: there's no paddock called Moor")
+  })
+}
+
 test "a bad file is named, and nothing is projected" with scenarios {
   with_farm(() => {
     expect run_command("nowhere --from 2027-03-01 --to 2027-03-03")

@@ -24,7 +24,14 @@ table Start | month: time.Month | day: time.Day {
 
 data Row { start: Start, value: Small }
 
-data World { fields: Few<Field>, need: Small, growth: Few<Row>, rest: Few<Row>, is_leap_year: Bool }
+data World {
+  fields: Few<Field>,
+  need: Small,
+  growth: Few<Row>,
+  rest: Few<Row>,
+  is_leap_year: Bool,
+  starts_in: Small?,
+}
 
 data Outcome {
   moves: List<(Date, Int)> = [],
@@ -52,7 +59,7 @@ fn look_up(rows: [Row], date: Date) -> Int {
 }
 
 fn World.expected(self) -> Outcome {
-  var outcome = Outcome {}, herd_in: Int? = none
+  var outcome = Outcome {}, herd_in: Int? = @starts_in.map(n => n % @fields.size)
   var grass: List<Int> = @fields.map(field => field.area * field.cover * 10)
   floors = @fields.map(field => field.area * field.residual * 10)
 
@@ -108,6 +115,7 @@ fn World.actual(self) -> Outcome {
         last_grazed: field.days_since_grazed.map(days => @date(-days)),
       )
     ),
+    herd_in: @starts_in.map(n => Size(n % @fields.size)),
     daily_need: @need * 7 * kilogram,
     growth: @growth.map(row => Season<amounts.Figure> {
       starts: row.starts(),

@@ -1,5 +1,6 @@
 // Runs a farm forward a day at a time. A paddock is known by its position in the farm's list.
 import time { Date }
+import unicode
 import ./amounts { Figure, Mass }
 import ./paddock { Paddock }
 import ./rotation
@@ -13,6 +14,12 @@ pub data Farm {
   daily_need: Mass,         // For the whole herd.
   growth: Seasons<Figure>,  // In kg per hectare per day.
   rest: Seasons<RestDays>,
+  herd_in: Size? = none,  // If it's in no paddock, the first move brings it in.
+} where herd_in is not some(at) or at < paddocks.size
+
+// Finds a paddock by its name, whatever its case.
+pub fn Farm.find(self, name: Str) -> Size? {
+  @paddocks.find_where(paddock => unicode.name_key(paddock.name) == unicode.name_key(name))
 }
 
 // `feed` is what the new paddock had above its residual when the herd arrived.
@@ -64,9 +71,9 @@ fn Projection.start_day(edit self, date: Date) {
 pub fn project(take farm: Farm, first: Date, last: Date) -> Projection {
   var projection = Projection {
     paddocks: farm.paddocks,
+    herd_in: farm.herd_in,
     farm,
     today: first,
-    herd_in: none,
     moves: [],
     shortfalls: [],
   }

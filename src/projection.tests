@@ -71,6 +71,12 @@ test "a rest is judged by the table's value on the day of return" {
   expect project(shortens, march(2), march(20)).route() == [(7, 0)]
 }
 
+test "the paddock that the herd starts in rests from the day that it leaves" {
+  farm = Farm { ..farm_of([field(150), field(200)], growth: 10, rest: 5), herd_in: 0 }
+  projection = project(farm, march(1), march(8))
+  expect projection.moves[0].from == 0 and projection.route() == [(2, 1), (8, 0)]
+}
+
 test "a herd that needs nothing never moves" {
   projection = project(Farm { ..farm_of([field(100)]), daily_need: 0 }, march(1), march(9))
   expect projection.moves.is_empty() and projection.shortfalls.is_empty()
