@@ -34,9 +34,29 @@ pub type Projection {
   pub readonly moves: List<Move>,
   pub readonly shortfalls: List<Shortfall>,
 }
+  claim @paddocks.size == @farm.paddocks.size
+  claim every at, paddock in @paddocks { paddock.is_same_field(@farm.paddocks[at]) }
+  claim if @herd_in is some(at) { at < @paddocks.size }
+
+spec fn total_eaten(paddocks: [Paddock]) -> Int { paddocks.sum(paddock => paddock.eaten) }
+
+spec fn total_short(shortfalls: [Shortfall]) -> Int {
+  shortfalls.sum(shortfall => shortfall.amount)
+}
+
+// Whether the herd is in no paddock, or in one that has nothing above its residual.
+spec fn Projection.has_run_out(self) -> Bool {
+  @herd_in is not some(at) or @paddocks[at].grass <= @paddocks[at].residual
+}
+
+fn Projection.rest_days(self) -> RestDays { seasons.on(@farm.rest, @today).value }
 
 // Leaves one paddock, whose rest begins, for another.
 fn Projection.move_herd(edit self, to: Size) {
+  // **Best move.** The herd only moves once it has run out, and only to the best paddock.
+  proved require @has_run_out()
+  proved require rotation.best_paddock(@paddocks, @today, @rest_days()) == to
+
   if @herd_in is some(from) { @paddocks[from].start_rest(@today) }
   @moves.push(Move { date: @today, from: @herd_in, to, feed: @paddocks[to].feed() })
   @herd_in = to
@@ -44,16 +64,39 @@ fn Projection.move_herd(edit self, to: Size) {
 
 // Grazes the paddock that the herd is in, and returns how much it still wants.
 fn Projection.graze(edit self, wanted: Mass) -> Mass {
+  claim every at, paddock in @paddocks { @herd_in == at or paddock == (old @paddocks)[at] }
+
   at = @herd_in else return wanted
   wanted - @paddocks[at].graze(wanted)
 }
 
 // The herd moves on whenever it's hungry and its paddock is bare, so it may move several times.
 fn Projection.feed_herd(edit self) {
-  rest_days = seasons.on(@farm.rest, @today).value
+  spec fully_fed = total_eaten(old @paddocks) + (old @farm).daily_need
+
+  // **Nothing hidden.** Whatever the herd doesn't get today is recorded, with today's date.
+  claim total_eaten(@paddocks) <= fully_fed
+  claim if total_eaten(@paddocks) == fully_fed {
+    @shortfalls == old @shortfalls
+  } else {
+    @shortfalls.last() is some(shortfall)
+      and @shortfalls == old @shortfalls + [shortfall]
+      and shortfall.date == @today
+      and total_eaten(@paddocks) + shortfall.amount == fully_fed
+  }
+
+  // **No false alarm.** The herd only goes short when there's nothing that it may eat.
+  claim if total_eaten(@paddocks) < fully_fed {
+    @has_run_out()
+      and every paddock in @paddocks { not rotation.is_eligible(paddock, @today, @rest_days()) }
+  }
+
   var hunger = @graze(@farm.daily_need)
   while hunger > 0 {
-    next = rotation.best_paddock(@paddocks, @today, rest_days) else break
+    invariant total_eaten(@paddocks) + hunger == fully_fed
+    invariant hunger == 0 or @has_run_out()
+
+    next = rotation.best_paddock(@paddocks, @today, @rest_days()) else break
     @move_herd(next)
     hunger = @graze(hunger)
   }
@@ -62,6 +105,15 @@ fn Projection.feed_herd(edit self) {
 }
 
 fn Projection.start_day(edit self, date: Date) {
+  // **Growth.** Every paddock grows by its area times the day's rate.
+  claim every at, paddock in @paddocks {
+    paddock.grown
+      == (old @paddocks)[at].grown
+        + paddock.area_ha.units * seasons.on(@farm.growth, date).value.units
+  }
+
+  claim total_eaten(@paddocks) == total_eaten(old @paddocks)
+
   @today = date
   rate = seasons.on(@farm.growth, date).value
   for edit paddock in @paddocks { paddock.grow(rate) }
@@ -69,6 +121,15 @@ fn Projection.start_day(edit self, date: Date) {
 
 // Projects the days from `first` to `last`, including both.
 pub fn project(take farm: Farm, first: Date, last: Date) -> Projection {
+  require first <= last
+  claim result.farm == old farm and result.today == last
+
+  // Over the whole projection, all that the herd needs is either eaten or reported as short.
+  claim total_eaten(result.paddocks)
+      - total_eaten(result.farm.paddocks)
+      + total_short(result.shortfalls)
+    == result.farm.daily_need * (time.days_between(first, last) + 1)
+
   var projection = Projection {
     paddocks: farm.paddocks,
     herd_in: farm.herd_in,
@@ -78,7 +139,12 @@ pub fn project(take farm: Farm, first: Date, last: Date) -> Projection {
     shortfalls: [],
   }
 
-  for date in first.through(last) {
+  for days_done, date in first.through(last) {
+    invariant total_eaten(projection.paddocks)
+        - total_eaten(projection.farm.paddocks)
+        + total_short(projection.shortfalls)
+      == projection.farm.daily_need * days_done
+
     projection.start_day(date)
     projection.feed_herd()
   }
