@@ -38,6 +38,53 @@ pub type Projection {
   claim every at, paddock in @paddocks { paddock.is_same_field(@farm.paddocks[at]) }
   claim if @herd_in is some(at) { at < @paddocks.size }
 
+  // **Rest.** However the herd gets there, it's never back in a paddock too soon after any move out
+  // of it, or after the farmer's own last grazing.
+  claim every later, back in @moves {
+    every earlier in 0..later {
+      if @moves[earlier].from == back.to { is_long_enough(@farm, @moves[earlier].date, back.date) }
+    }
+  }
+
+  claim every move in @moves {
+    move.to < @paddocks.size
+      and (@farm.paddocks[move.to].last_grazed is not some(left)
+        or is_long_enough(@farm, left, move.date))
+  }
+
+  // The moves are the herd's whole route, in order: each starts where the one before it ended.
+  claim every at, move in @moves { move.from == position_after(@farm, @moves[..at]) }
+  claim @herd_in == position_after(@farm, @moves)
+
+  // A paddock remembers the latest of the times that it was left.
+  claim every move in @moves {
+    if move.from is some(from) {
+      from < @paddocks.size and was_left_since(@paddocks[from], move.date)
+    }
+  }
+
+  claim every at, paddock in @paddocks {
+    if @farm.paddocks[at].last_grazed is some(left) { was_left_since(paddock, left) }
+  }
+
+  claim every paddock in @paddocks { not is_left_after(paddock, @today) }
+
+spec fn is_long_enough(farm: Farm, left: Date, returned: Date) -> Bool {
+  time.days_between(left, returned) - 1 >= seasons.on(farm.rest, returned).value
+}
+
+spec fn position_after(farm: Farm, moves: [Move]) -> Size? {
+  if moves.last() is some(move) { move.to } else { farm.herd_in }
+}
+
+spec fn was_left_since(paddock: Paddock, date: Date) -> Bool {
+  paddock.last_grazed is some(left) and time.days_between(date, left) >= 0
+}
+
+fn is_left_after(paddock: Paddock, date: Date) -> Bool {
+  paddock.last_grazed is some(left) and time.days_between(date, left) > 0
+}
+
 spec fn total_eaten(paddocks: [Paddock]) -> Int { paddocks.sum(paddock => paddock.eaten) }
 
 spec fn total_short(shortfalls: [Shortfall]) -> Int {
@@ -105,6 +152,8 @@ fn Projection.feed_herd(edit self) {
 }
 
 fn Projection.start_day(edit self, date: Date) {
+  proved require time.days_between(@today, date) >= 0
+
   // **Growth.** Every paddock grows by its area times the day's rate.
   claim every at, paddock in @paddocks {
     paddock.grown
@@ -122,6 +171,7 @@ fn Projection.start_day(edit self, date: Date) {
 // Projects the days from `first` to `last`, including both.
 pub fn project(take farm: Farm, first: Date, last: Date) -> Projection {
   require first <= last
+  require not farm.paddocks.any(paddock => is_left_after(paddock, first))
   claim result.farm == old farm and result.today == last
 
   // Over the whole projection, all that the herd needs is either eaten or reported as short.
@@ -144,6 +194,8 @@ pub fn project(take farm: Farm, first: Date, last: Date) -> Projection {
         - total_eaten(projection.farm.paddocks)
         + total_short(projection.shortfalls)
       == projection.farm.daily_need * days_done
+
+    invariant time.days_between(first, projection.today) == max(days_done - 1, 0)
 
     projection.start_day(date)
     projection.feed_herd()
