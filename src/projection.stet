@@ -96,6 +96,10 @@ spec fn Projection.has_run_out(self) -> Bool {
   @herd_in is not some(at) or @paddocks[at].grass <= @paddocks[at].residual
 }
 
+spec fn Projection.has_entered_today(self, paddock: Int) -> Bool {
+  any move in @moves { move.to == paddock and move.date == @today }
+}
+
 fn Projection.rest_days(self) -> RestDays { seasons.on(@farm.rest, @today).value }
 
 // Leaves one paddock, whose rest begins, for another.
@@ -138,10 +142,25 @@ fn Projection.feed_herd(edit self) {
       and every paddock in @paddocks { not rotation.is_eligible(paddock, @today, @rest_days()) }
   }
 
+  // **No trespass.** A paddock is only grazed if the herd was in it this morning, or moved in
+  // today.
+  claim every at, paddock in @paddocks {
+    paddock.eaten == (old @paddocks)[at].eaten or old @herd_in == at or @has_entered_today(at)
+  }
+
+  claim every at, paddock in @paddocks { paddock.grown == (old @paddocks)[at].grown }
+  claim @today == old @today and @farm == old @farm
+  claim terminates
+
   var hunger = @graze(@farm.daily_need)
   while hunger > 0 {
     invariant total_eaten(@paddocks) + hunger == fully_fed
     invariant hunger == 0 or @has_run_out()
+    invariant every at, paddock in @paddocks {
+      paddock.eaten == (old @paddocks)[at].eaten or old @herd_in == at or @has_entered_today(at)
+    }
+
+    decreases hunger
 
     next = rotation.best_paddock(@paddocks, @today, @rest_days()) else break
     @move_herd(next)
@@ -162,6 +181,7 @@ fn Projection.start_day(edit self, date: Date) {
   }
 
   claim total_eaten(@paddocks) == total_eaten(old @paddocks)
+  claim @today == date and @farm == old @farm and @shortfalls == old @shortfalls
 
   @today = date
   rate = seasons.on(@farm.growth, date).value
