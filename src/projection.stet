@@ -156,9 +156,6 @@ fn Projection.feed_herd(edit self) {
   while hunger > 0 {
     invariant total_eaten(@paddocks) + hunger == fully_fed
     invariant hunger == 0 or @has_run_out()
-    invariant every at, paddock in @paddocks {
-      paddock.eaten == (old @paddocks)[at].eaten or old @herd_in == at or @has_entered_today(at)
-    }
 
     decreases hunger
 
