@@ -12,3 +12,16 @@
 4. No shortfall is hidden: whatever the herd needs is either eaten or reported as short.
 5. No shortfall is a false alarm: the herd only goes short when there's nothing that it may eat.
 6. When the herd moves, it goes to the eligible paddock with the most to eat.
+
+## Other rules
+- Amounts in the report are exact. They all have the fewest decimal places that show every one of them in full. The only rounding is of a residual's cover, up to the next 0.0001 kg a hectare.
+- A shortfall isn't carried over: the herd needs the same the next day.
+- Growth is the same for each hectare of the farm, whether or not it's being grazed. It can't be negative, and cover has no ceiling.
+- A paddock may start below its residual. It isn't grazed until it has grown past it.
+- Any grass above the residual is worth a move, however little.
+- `--start-in` says where the herd is, so it's accepted even if that paddock isn't rested.
+- A season that starts on 29 February starts on 1 March in other years. Seasons may be listed in any order, but two in one table can't start on the same day.
+- An area, a cover, a height, a rate, an appetite or a count is at most 10,000,000, which keeps the exact totals from overflowing. So is the cover that a residual converts to. None may be negative, and an area can't be 0.
+- Every file needs a row, and all of its columns, even `last_grazed`, so that a misspelled heading can't drop a rest. `last_grazed` can't be after the first day.
+- Paddocks' names have to differ by more than case. Case doesn't matter in a heading or in `--start-in`.
+- The files are UTF-8, with commas between cells. The tool only reads inside the farm's folder, so a link that leads out of it is refused.

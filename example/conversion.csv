@@ -1,0 +1,2 @@
+kg_ha_per_cm,base_kg_ha
+250,500
