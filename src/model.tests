@@ -46,7 +46,7 @@ fn World.date(self, day: Int) -> Date {
   first.plus_days(day) else panic("that's near the first day")
 }
 
-// Walks back through a leap year's calendar until it meets the start of a season.
+// Walks back, round and round a leap year's calendar, until it meets the start of a season.
 fn look_up(rows: [Row], date: Date) -> Int {
   var day = Date.of(2028, date.month, date.day) else panic("a leap year has every day")
   loop {
@@ -54,7 +54,8 @@ fn look_up(rows: [Row], date: Date) -> Int {
       if row.start.month == day.month and row.start.day == day.day { return row.value }
     }
 
-    day = day.plus_days(-1) else panic("a season starts within a few years")
+    before = day.plus_days(-1) else panic("2028 isn't the first year")
+    day = Date { ..before, year: 2028 }
   }
 }
 
@@ -133,5 +134,20 @@ fn World.actual(self) -> Outcome {
 }
 
 test "a projection matches a plain model" (world: World) {
+  expect world.actual() == world.expected()
+}
+
+test "a season that starts on 29 February is still in force the next January" {
+  world = World {
+    fields: [Field { area: 1, cover: 0, residual: 0, days_since_grazed: none }],
+    need: 0,
+    growth: [Row { start: :january, value: 1 }, Row { start: :leap_day, value: 0 }],
+    rest: [Row { start: :year_end, value: 0 }],
+    is_leap_year: false,
+    starts_in: none,
+  }
+
+  // The grass only grows from 15 January to 28 February.
+  expect world.actual().remaining[0] == 45 * kilogram
   expect world.actual() == world.expected()
 }
