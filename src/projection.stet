@@ -91,6 +91,15 @@ spec fn total_short(shortfalls: [Shortfall]) -> Int {
   shortfalls.sum(shortfall => shortfall.amount)
 }
 
+// What a hectare grows on these dates, in a Figure's units.
+spec fn total_growth(farm: Farm, dates: [Date]) -> Int {
+  dates.sum(date => seasons.on(farm.growth, date).value.units)
+}
+
+spec fn is_between(first: Date, date: Date, last: Date) -> Bool {
+  time.days_between(first, date) >= 0 and time.days_between(date, last) >= 0
+}
+
 // Whether the herd is in no paddock, or in one that has nothing above its residual.
 spec fn Projection.has_run_out(self) -> Bool {
   @herd_in is not some(at) or @paddocks[at].grass <= @paddocks[at].residual
@@ -126,7 +135,7 @@ fn Projection.feed_herd(edit self) {
   spec fully_fed = total_eaten(old @paddocks) + (old @farm).daily_need
 
   // **Nothing hidden.** Whatever the herd doesn't get today is recorded, with today's date.
-  claim total_eaten(@paddocks) <= fully_fed
+  claim total_eaten(old @paddocks) <= total_eaten(@paddocks) <= fully_fed
   claim if total_eaten(@paddocks) == fully_fed {
     @shortfalls == old @shortfalls
   } else {
@@ -197,6 +206,24 @@ pub fn project(take farm: Farm, first: Date, last: Date) -> Projection {
       + total_short(result.shortfalls)
     == result.farm.daily_need * (time.days_between(first, last) + 1)
 
+  // Each paddock gets each day's growth exactly once.
+  claim every at, paddock in result.paddocks {
+    paddock.grown
+      == result.farm.paddocks[at].grown
+        + paddock.area_ha.units * total_growth(result.farm, first.through(last))
+  }
+
+  // Each shortfall is part or all of one day's need, and has a date of its own within the span.
+  claim every shortfall in result.shortfalls {
+    0 < shortfall.amount <= result.farm.daily_need and is_between(first, shortfall.date, last)
+  }
+
+  claim every later, shortfall in result.shortfalls {
+    every earlier in 0..later {
+      time.days_between(result.shortfalls[earlier].date, shortfall.date) > 0
+    }
+  }
+
   var projection = Projection {
     paddocks: farm.paddocks,
     herd_in: farm.herd_in,
@@ -213,6 +240,15 @@ pub fn project(take farm: Farm, first: Date, last: Date) -> Projection {
       == projection.farm.daily_need * days_done
 
     invariant time.days_between(first, projection.today) == max(days_done - 1, 0)
+    invariant every at, paddock in projection.paddocks {
+      paddock.grown
+        == projection.farm.paddocks[at].grown
+          + paddock.area_ha.units * total_growth(projection.farm, first.through(last)[..days_done])
+    }
+
+    invariant every shortfall in projection.shortfalls {
+      0 <= time.days_between(first, shortfall.date) < days_done
+    }
 
     projection.start_day(date)
     projection.feed_herd()
