@@ -2,6 +2,7 @@
 import time { Date }
 import unicode
 import ./amounts { Figure, Mass }
+import ./diary { Day }
 import ./paddock { Paddock }
 import ./rotation
 import ./seasons { Seasons }
@@ -33,6 +34,7 @@ pub type Projection {
   pub readonly herd_in: Size?,
   pub readonly moves: List<Move>,
   pub readonly shortfalls: List<Shortfall>,
+  pub readonly days: ProofOnly<List<Day>>,
 }
   claim @paddocks.size == @farm.paddocks.size
   claim every at, paddock in @paddocks { paddock.is_same_field(@farm.paddocks[at]) }
@@ -85,9 +87,9 @@ fn is_left_after(paddock: Paddock, date: Date) -> Bool {
   paddock.last_grazed is some(left) and time.days_between(date, left) > 0
 }
 
-spec fn total_eaten(paddocks: [Paddock]) -> Int { paddocks.sum(paddock => paddock.eaten) }
+pub spec fn total_eaten(paddocks: [Paddock]) -> Int { paddocks.sum(paddock => paddock.eaten) }
 
-spec fn total_short(shortfalls: [Shortfall]) -> Int {
+pub spec fn total_short(shortfalls: [Shortfall]) -> Int {
   shortfalls.sum(shortfall => shortfall.amount)
 }
 
@@ -105,8 +107,31 @@ spec fn Projection.has_run_out(self) -> Bool {
   @herd_in is not some(at) or @paddocks[at].grass <= @paddocks[at].residual
 }
 
-spec fn Projection.has_entered_today(self, paddock: Int) -> Bool {
-  any move in @moves { move.to == paddock and move.date == @today }
+// Whether the diary runs without a gap from the farm to these paddocks, moves and shortfalls.
+spec fn Projection.matches_diary(self) -> Bool {
+  (every at, day in @days {
+    day.follows(
+      @farm,
+      diary.paddocks_after(@farm, @days[..at]),
+      diary.herd_after(@farm, @days[..at]),
+    )
+  })
+    and @paddocks == diary.paddocks_after(@farm, @days)
+    and @herd_in == diary.herd_after(@farm, @days)
+    and @moves == @days.flat_map(day => day.moves)
+    and @shortfalls == @days.flat_map(day => day.shortfalls)
+}
+
+// The day so far, given how the projection stood this morning.
+spec fn Projection.day_since(self, morning: Projection) -> Day {
+  Day {
+    date: @today,
+    morning: morning.paddocks,
+    evening: @paddocks,
+    woke_in: morning.herd_in,
+    moves: @moves[min(morning.moves.size, @moves.size)..],
+    shortfalls: @shortfalls[min(morning.shortfalls.size, @shortfalls.size)..],
+  }
 }
 
 fn Projection.rest_days(self) -> RestDays { seasons.on(@farm.rest, @today).value }
@@ -132,39 +157,20 @@ fn Projection.graze(edit self, wanted: Mass) -> Mass {
 
 // The herd moves on whenever it's hungry and its paddock is bare, so it may move several times.
 fn Projection.feed_herd(edit self) {
-  spec fully_fed = total_eaten(old @paddocks) + (old @farm).daily_need
-
-  // **Nothing hidden.** Whatever the herd doesn't get today is recorded, with today's date.
-  claim total_eaten(old @paddocks) <= total_eaten(@paddocks) <= fully_fed
-  claim if total_eaten(@paddocks) == fully_fed {
-    @shortfalls == old @shortfalls
-  } else {
-    @shortfalls.last() is some(shortfall)
-      and @shortfalls == old @shortfalls + [shortfall]
-      and shortfall.date == @today
-      and total_eaten(@paddocks) + shortfall.amount == fully_fed
-  }
-
-  // **No false alarm.** The herd only goes short when there's nothing that it may eat.
-  claim if total_eaten(@paddocks) < fully_fed {
-    @has_run_out()
-      and every paddock in @paddocks { not rotation.is_eligible(paddock, @today, @rest_days()) }
-  }
-
-  // **No trespass.** A paddock is only grazed if the herd was in it this morning, or moved in
-  // today.
-  claim every at, paddock in @paddocks {
-    paddock.eaten == (old @paddocks)[at].eaten or old @herd_in == at or @has_entered_today(at)
-  }
-
-  claim every at, paddock in @paddocks { paddock.grown == (old @paddocks)[at].grown }
+  claim @day_since(old self).keeps_the_rules(@farm)
+  claim @moves == old @moves + @day_since(old self).moves
+  claim @shortfalls == old @shortfalls + @day_since(old self).shortfalls
+  claim @herd_in == @day_since(old self).slept_in()
   claim @today == old @today and @farm == old @farm
   claim terminates
 
   var hunger = @graze(@farm.daily_need)
   while hunger > 0 {
-    invariant total_eaten(@paddocks) + hunger == fully_fed
+    invariant total_eaten(@paddocks) + hunger == total_eaten(old @paddocks) + @farm.daily_need
     invariant hunger == 0 or @has_run_out()
+    invariant @moves == old @moves + @day_since(old self).moves
+    invariant @day_since(old self).has_no_trespass()
+    invariant @day_since(old self).has_no_false_rest()
 
     decreases hunger
 
@@ -194,11 +200,28 @@ fn Projection.start_day(edit self, date: Date) {
   for edit paddock in @paddocks { paddock.grow(rate) }
 }
 
+fn Projection.run_day(edit self, date: Date) {
+  proved require time.days_between(@today, date) >= 0
+  proved require @matches_diary()
+  claim @matches_diary()
+  claim @days.last() is some(day)
+    and @days == old @days + [day]
+    and day.date == date
+    and day.keeps_the_rules(@farm)
+    and @shortfalls == old @shortfalls + day.shortfalls
+
+  @start_day(date)
+  spec morning = self
+  @feed_herd()
+  @days = proof_only(@days + [@day_since(morning)])
+}
+
 // Projects the days from `first` to `last`, including both.
 pub fn project(take farm: Farm, first: Date, last: Date) -> Projection {
   require first <= last
   require not farm.paddocks.any(paddock => is_left_after(paddock, first))
   claim result.farm == old farm and result.today == last
+  claim terminates
 
   // Over the whole projection, all that the herd needs is either eaten or reported as short.
   claim total_eaten(result.paddocks)
@@ -224,6 +247,12 @@ pub fn project(take farm: Farm, first: Date, last: Date) -> Projection {
     }
   }
 
+  // The diary has each date once, in order, and every day in it keeps the rules.
+  claim result.matches_diary()
+  claim result.days.size == time.days_between(first, last) + 1
+  claim every at, day in result.days { time.days_between(first, day.date) == at }
+  claim every day in result.days { day.keeps_the_rules(result.farm) }
+
   var projection = Projection {
     paddocks: farm.paddocks,
     herd_in: farm.herd_in,
@@ -231,6 +260,7 @@ pub fn project(take farm: Farm, first: Date, last: Date) -> Projection {
     today: first,
     moves: [],
     shortfalls: [],
+    days: proof_only([]),
   }
 
   for days_done, date in first.through(last) {
@@ -247,11 +277,15 @@ pub fn project(take farm: Farm, first: Date, last: Date) -> Projection {
     }
 
     invariant every shortfall in projection.shortfalls {
-      0 <= time.days_between(first, shortfall.date) < days_done
+      0 < shortfall.amount <= projection.farm.daily_need
+        and 0 <= time.days_between(first, shortfall.date) < days_done
     }
 
-    projection.start_day(date)
-    projection.feed_herd()
+    invariant projection.days.size == days_done
+    invariant every at, day in projection.days { time.days_between(first, day.date) == at }
+    invariant projection.matches_diary()
+
+    projection.run_day(date)
   }
 
   projection

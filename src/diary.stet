@@ -1,0 +1,94 @@
+// The rules for each day of a projection. A projection keeps a diary of its days for the prover
+// alone, so that `project` can claim these rules of every day, and not only of the last.
+import time { Date }
+import ./paddock { Paddock }
+import ./projection { Farm, Move, Shortfall, total_eaten, total_short }
+import ./rotation
+import ./seasons
+
+pub spec data Day {
+  date: Date,
+  morning: List<Paddock>,  // After the day's growth, and before the herd eats.
+  evening: List<Paddock>,
+  woke_in: Size?,
+  moves: List<Move>,
+  shortfalls: List<Shortfall>,
+}
+
+// Where the day's moves leave the herd.
+pub spec fn Day.slept_in(self) -> Size? {
+  if @moves.last() is some(move) { move.to } else { @woke_in }
+}
+
+// Whether a herd that woke in one paddock and then made these moves has been in this one.
+spec fn has_been_in(woke_in: Size?, moves: [Move], paddock: Int) -> Bool {
+  (woke_in is some(at) and at == paddock) or any move in moves { move.to == paddock }
+}
+
+// **Growth.** The day starts with the herd where it was, and with the paddocks as they were but for
+// one day's growth.
+pub spec fn Day.follows(self, farm: Farm, paddocks: [Paddock], herd_in: Size?) -> Bool {
+  @woke_in == herd_in and has_grown(farm, @date, paddocks, @morning)
+}
+
+spec fn has_grown(farm: Farm, date: Date, before: [Paddock], after: [Paddock]) -> Bool {
+  after.size == before.size and every at, paddock in after {
+    paddock.grown
+        == before[at].grown + paddock.area_ha.units * seasons.on(farm.growth, date).value.units
+      and paddock.eaten == before[at].eaten
+      and paddock.last_grazed == before[at].last_grazed
+      and paddock.is_same_field(before[at])
+  }
+}
+
+pub spec fn Day.keeps_the_rules(self, farm: Farm) -> Bool {
+  @has_no_trespass() and @hides_nothing(farm) and @has_no_false_alarm(farm) and @has_no_false_rest()
+}
+
+// **No trespass.** From morning to evening, grass is only eaten, and only where the herd has been.
+pub spec fn Day.has_no_trespass(self) -> Bool {
+  @evening.size == @morning.size and every at, paddock in @evening {
+    paddock.is_same_field(@morning[at])
+      and paddock.grown == @morning[at].grown
+      and paddock.eaten >= @morning[at].eaten
+      and (paddock.eaten == @morning[at].eaten or has_been_in(@woke_in, @moves, at))
+  }
+}
+
+// **Nothing hidden.** Whatever the herd doesn't get is one shortfall, with the day's date.
+spec fn Day.hides_nothing(self, farm: Farm) -> Bool {
+  total_eaten(@evening) - total_eaten(@morning) + total_short(@shortfalls) == farm.daily_need
+    and @shortfalls.size <= 1
+    and every shortfall in @shortfalls {
+      shortfall.date == @date and 0 < shortfall.amount <= farm.daily_need
+    }
+}
+
+// **No false alarm.** The herd only goes short when there's nothing that it may eat.
+spec fn Day.has_no_false_alarm(self, farm: Farm) -> Bool {
+  @shortfalls.is_empty() or every at, paddock in @evening {
+    not rotation.is_eligible(paddock, @date, seasons.on(farm.rest, @date).value)
+      and (@slept_in() is not some(here) or here != at or paddock.grass <= paddock.residual)
+  }
+}
+
+// **No false rest.** A rest begins just when the herd leaves, so a paddock is never closed to a
+// hungry herd for any other reason.
+pub spec fn Day.has_no_false_rest(self) -> Bool {
+  @evening.size == @morning.size and every at, paddock in @evening {
+    if any move in @moves { move.from is some(from) and from == at } {
+      paddock.last_grazed == @date
+    } else {
+      paddock.last_grazed == @morning[at].last_grazed
+    }
+  }
+}
+
+// The paddocks after these days, which are the first of a projection.
+pub spec fn paddocks_after(farm: Farm, days: [Day]) -> [Paddock] {
+  if days.last() is some(day) { day.evening } else { farm.paddocks }
+}
+
+pub spec fn herd_after(farm: Farm, days: [Day]) -> Size? {
+  if days.last() is some(day) { day.slept_in() } else { farm.herd_in }
+}
