@@ -21,7 +21,7 @@ pub spec fn Day.slept_in(self) -> Size? {
 }
 
 // Whether a herd that woke in one paddock and then made these moves has been in this one.
-spec fn has_been_in(woke_in: Size?, moves: [Move], paddock: Int) -> Bool {
+pub spec fn has_been_in(woke_in: Size?, moves: [Move], paddock: Int) -> Bool {
   (woke_in is some(at) and at == paddock) or any move in moves { move.to == paddock }
 }
 
@@ -42,7 +42,13 @@ spec fn has_grown(farm: Farm, date: Date, before: [Paddock], after: [Paddock]) -
 }
 
 pub spec fn Day.keeps_the_rules(self, farm: Farm) -> Bool {
-  @has_no_trespass() and @hides_nothing(farm) and @has_no_false_alarm(farm) and @has_no_false_rest()
+  @has_no_trespass()
+    and @hides_nothing(farm)
+    and @has_no_false_alarm(farm)
+    and @has_no_false_rest()
+    and @has_true_moves()
+    and @has_best_moves(farm)
+    and @has_no_needless_move()
 }
 
 // **No trespass.** From morning to evening, grass is only eaten, and only where the herd has been.
@@ -81,6 +87,44 @@ pub spec fn Day.has_no_false_rest(self) -> Bool {
     } else {
       paddock.last_grazed == @morning[at].last_grazed
     }
+  }
+}
+
+// **Kg to eat.** A move's feed is all that its paddock had above the residual when the herd
+// arrived. That's what it had in the morning, since the herd hasn't been in it since then.
+pub spec fn Day.has_true_moves(self) -> Bool {
+  every at, move in @moves {
+    move.date == @date
+      and move.to < @morning.size
+      and move.feed == @morning[move.to].grass - @morning[move.to].residual
+      and not has_been_in(@woke_in, @moves[..at], move.to)
+  }
+}
+
+// **Best move.** Each move is to an eligible paddock. None that the herd hasn't been in today has
+// more to eat, and a tie goes to the one that's listed first.
+pub spec fn Day.has_best_moves(self, farm: Farm) -> Bool {
+  rest_days = seasons.on(farm.rest, @date).value
+  every at, move in @moves {
+    every other, paddock in @morning {
+      is_eligible = rotation.is_eligible(paddock, @date, rest_days)
+      feed = paddock.grass - paddock.residual
+      if other == move.to {
+        is_eligible
+      } else if is_eligible and not has_been_in(@woke_in, @moves[..at], other) {
+        feed < move.feed or (feed == move.feed and move.to < other)
+      }
+    }
+  }
+}
+
+// **No needless move.** The herd only leaves a paddock that's bare, and eats where it arrives.
+pub spec fn Day.has_no_needless_move(self) -> Bool {
+  @evening.size == @morning.size and every move in @moves {
+    (move.from is not some(from)
+        or (from < @evening.size and @evening[from].grass <= @evening[from].residual))
+      and move.to < @evening.size
+      and @evening[move.to].eaten > @morning[move.to].eaten
   }
 }
 

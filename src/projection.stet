@@ -171,6 +171,19 @@ fn Projection.feed_herd(edit self) {
     invariant @moves == old @moves + @day_since(old self).moves
     invariant @day_since(old self).has_no_trespass()
     invariant @day_since(old self).has_no_false_rest()
+    invariant @day_since(old self).has_true_moves()
+    invariant @day_since(old self).has_best_moves(@farm)
+    invariant @day_since(old self).has_no_needless_move()
+    invariant @herd_in == @day_since(old self).slept_in()
+
+    // Each paddock is either as it was this morning, or bare, or the one that the herd is in.
+    invariant every at, paddock in @paddocks {
+      if diary.has_been_in(old @herd_in, @day_since(old self).moves, at) {
+        @herd_in == at or paddock.grass <= paddock.residual
+      } else {
+        paddock == (old @paddocks)[at]
+      }
+    }
 
     decreases hunger
 
