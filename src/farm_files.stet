@@ -76,6 +76,10 @@ fn decode_rows<T: csv.Csv + Owned>(sheet: Sheet, text: Str) -> List<(Int, T)> {
 }
 
 fn read_conversion(text: Str) -> Conversion {
+  claim if read_rows<ConversionRow>(:conversion, text) returns [(_, row)] {
+    succeeds and result.cover_per_cm == row.kg_ha_per_cm and result.base_cover == row.base_kg_ha
+  }
+
   rows = read_rows<ConversionRow>(:conversion, text)
   if rows.get(1) is some((line, _)) {
     refuse(:conversion, line, "there can only be one conversion")
@@ -85,7 +89,29 @@ fn read_conversion(text: Str) -> Conversion {
   Conversion { cover_per_cm: row.kg_ha_per_cm, base_cover: row.base_kg_ha }
 }
 
+// Whether this is the row's paddock, before anything has grown or been eaten. Its residual is its
+// area times the cover at its height, rounded up to a Figure.
+spec fn PaddockRow.describes(self, paddock: Paddock, conversion: Conversion) -> Bool {
+  paddock.area_ha == @area_ha
+    and paddock.starting == @area_ha.units * @cover_kg_ha.units
+    and paddock.residual == @area_ha.units * conversion.exact_cover(@residual_cm).ceil_div(10_000)
+    and paddock.last_grazed == @last_grazed
+    and paddock.grown == 0
+    and paddock.eaten == 0
+}
+
 fn read_paddocks(text: Str, conversion: Conversion, first_day: Date) -> List<Paddock> {
+  // Each row becomes one paddock, in the order listed.
+  claim if succeeds and read_rows<PaddockRow>(:paddocks, text) returns rows {
+    result.size == rows.size
+      and every at, paddock in result { rows[at].1.describes(paddock, conversion) }
+  }
+
+  // `project` requires this.
+  claim if succeeds {
+    every paddock in result { paddock.last_grazed is not some(left) or left <= first_day }
+  }
+
   var paddocks = List<Paddock>(), names = Set<Text>()
   for (line, row) in read_rows<PaddockRow>(:paddocks, text) {
     name = unicode.trim(row.name)
@@ -109,6 +135,11 @@ fn read_paddocks(text: Str, conversion: Conversion, first_day: Date) -> List<Pad
 }
 
 fn read_daily_need(text: Str) -> Mass {
+  // Every animal's appetite is counted once. A Mass has four more decimal places than a Figure.
+  claim if read_rows<HerdRow>(:herd, text) returns rows {
+    succeeds and result == rows.sum(((_, row)) => row.count * row.appetite_kg.units * 10_000)
+  }
+
   var need: Mass = 0
   for (_, row) in read_rows<HerdRow>(:herd, text) {
     need += weigh(Number(row.count), row.appetite_kg)
@@ -123,6 +154,13 @@ fn read_seasons<Row: csv.Csv + Owned, T: Plain>(
   text: Str,
   parts: fn(Row) -> (Int, Int, T),
 ) -> Seasons<T> {
+  // No two seasons start on the same day, so each date has just one value.
+  claim if succeeds {
+    every later, season in result {
+      every earlier in 0..later { result[earlier].starts != season.starts }
+    }
+  }
+
   var found = List<Season<T>>()
   for (line, row) in read_rows<Row>(sheet, text) {
     (month, day, value) = parts(row)
