@@ -7,50 +7,96 @@ import ./projection { Projection }
 
 const max_places = 8
 
-// Returns the fewest decimal places that show this amount exactly.
-fn places_for(amount: Mass) -> Int {
-  var places = 0, step = kilogram
-  while amount % step != 0 {
-    places += 1
-    step /= 10
-  }
+type Places = Int where 0 <= it <= max_places
 
-  places
+// What the last digit is worth, as a Mass.
+table last_digit(places: Places) -> Int {
+  0 => 100_000_000
+  1 => 10_000_000
+  2 => 1_000_000
+  3 => 100_000
+  4 => 10_000
+  5 => 1000
+  6 => 100
+  7 => 10
+  8 => 1
+}
+
+claim every places: Places { last_digit(places) * 10.power(places) == kilogram }
+
+// Whether this many decimal places show the amount in full.
+spec fn fits(amount: Int, places: Places) -> Bool { amount % last_digit(places) == 0 }
+
+spec fn all_fit(projection: Projection, places: Places) -> Bool {
+  fits(projection.farm.daily_need, places)
+    and (every move in projection.moves { fits(move.feed, places) })
+    and (every shortfall in projection.shortfalls { fits(shortfall.amount, places) })
+    and every paddock in projection.paddocks {
+      every amount in balance_of(paddock) { fits(amount, places) }
+    }
+}
+
+fn are_enough(projection: Projection, places: Places) -> Bool {
+  claim result == all_fit(projection, places)
+
+  step = last_digit(places)
+  projection.farm.daily_need % step == 0
+    and projection.paddocks.all(paddock => balance_of(paddock).all(amount => amount % step == 0))
+    and projection.moves.all(move => move.feed % step == 0)
+    and projection.shortfalls.all(shortfall => shortfall.amount % step == 0)
 }
 
 // Amounts are never rounded, so that the columns add up and a small shortfall can't show as 0.
 // They all get the same number of places, so that they line up.
-fn places_needed(projection: Projection) -> Int {
-  var places = places_for(projection.farm.daily_need)
-  for move in projection.moves { places = max(places, places_for(move.feed)) }
-  for shortfall in projection.shortfalls { places = max(places, places_for(shortfall.amount)) }
-  for paddock in projection.paddocks {
-    for amount in balance_of(paddock) { places = max(places, places_for(amount)) }
-  }
+fn places_needed(projection: Projection) -> Places {
+  claim all_fit(projection, result)
+  claim every fewer in 0..result { not all_fit(projection, fewer) }
 
+  var places: Places = 0
+  while not are_enough(projection, places) { places += 1 }
   places
 }
 
-fn kg(amount: Mass, places: Int) -> Text {
-  require places_for(amount) <= places <= max_places
+// Whether the text is exactly this amount, in kilograms with so many decimal places.
+spec fn shows(text: Str, amount: Int, places: Places) -> Bool {
+  whole = decimal_with_commas(amount / kilogram)
+  fraction = zero_padded(amount % kilogram / last_digit(places), places)
+  fits(amount, places) and text == if places == 0 { whole } else { whole + ['.'] + fraction }
+}
+
+fn kg(amount: Mass, places: Places) -> Text {
+  // **Exact.** No caller can have an amount rounded.
+  proved require fits(amount, places)
+  claim shows(result, amount, places)
 
   whole = "{amount / kilogram}".with_commas()
   if places == 0 { return whole }
-  "{whole}.{Int(amount % kilogram).zero_pad(max_places).first_bytes(places)}"
+  fraction = Int(amount % kilogram) / last_digit(places)
+  "{whole}.{fraction.zero_pad(places)}"
+}
+
+proof fn total_fits<T: Exact>(items: [T], amount: fn(T) -> Int, places: Places) {
+  require every item in items { fits(amount(item), places) }
+  claim fits(items.sum(amount), places)
 }
 
 fn total_short(projection: Projection) -> Mass {
   projection.shortfalls.sum(shortfall => shortfall.amount)
 }
 
-fn verdict(projection: Projection, places: Int) -> Text {
+fn verdict(projection: Projection, places: Places) -> Text {
+  proved require all_fit(projection, places)
+
   first = projection.shortfalls.first() else return "The grass lasts, with no shortfall.\n"
   days = projection.shortfalls.size.with_noun("day", "days")
+  proof total_fits(projection.shortfalls, shortfall => shortfall.amount, places)
   total = kg(total_short(projection), places)
   "The grass first runs short on {first.date}. In all, it's {total} kg short over {days}.\n"
 }
 
-fn moves(projection: Projection, places: Int) -> Text {
+fn moves(projection: Projection, places: Places) -> Text {
+  proved require all_fit(projection, places)
+
   if projection.moves.is_empty() { return "None.\n" }
 
   var rows: List<List<Text>> = [["Date", "From", "To", "Kg to eat"]]
@@ -62,7 +108,9 @@ fn moves(projection: Projection, places: Int) -> Text {
   unicode.format_table(rows, [:left, :left, :left, :right])
 }
 
-fn shortfalls(projection: Projection, places: Int) -> Text {
+fn shortfalls(projection: Projection, places: Places) -> Text {
+  proved require all_fit(projection, places)
+
   if projection.shortfalls.is_empty() { return "None.\n" }
 
   var rows: List<List<Text>> = [["Date", "Kg short"]]
@@ -70,6 +118,7 @@ fn shortfalls(projection: Projection, places: Int) -> Text {
     rows.push(["{shortfall.date}", kg(shortfall.amount, places)])
   }
 
+  proof total_fits(projection.shortfalls, shortfall => shortfall.amount, places)
   rows.push(["Total", kg(total_short(projection), places)])
   unicode.format_table(rows, [:left, :right])
 }
@@ -78,22 +127,41 @@ fn balance_of(paddock: Paddock) -> [Mass; 5] {
   [paddock.starting, paddock.grown, paddock.eaten, paddock.grass, paddock.residual]
 }
 
-fn balance_row(name: Str, amounts: [Mass], places: Int) -> List<Text> {
+fn total_balance(paddocks: [Paddock]) -> [Mass; 5] {
+  // **Balance.** The totals balance, as each paddock's amounts do.
+  claim result is [starting, grown, eaten, remaining, _] and starting + grown - eaten == remaining
+
+  [
+    paddocks.sum(paddock => paddock.starting),
+    paddocks.sum(paddock => paddock.grown),
+    paddocks.sum(paddock => paddock.eaten),
+    paddocks.sum(paddock => paddock.grass),
+    paddocks.sum(paddock => paddock.residual),
+  ]
+}
+
+fn balance_row(name: Str, amounts: [Mass], places: Places) -> List<Text> {
+  proved require every amount in amounts { fits(amount, places) }
+
   var row: List<Text> = [name]
   for amount in amounts { row.push(kg(amount, places)) }
   row
 }
 
-fn balance(projection: Projection, places: Int) -> Text {
+fn balance(projection: Projection, places: Places) -> Text {
+  proved require all_fit(projection, places)
+
   var rows: List<List<Text>> = [["Paddock", "Starting", "Grown", "Eaten", "Remaining", "Residual"]]
-  var totals: [Mass; 5] = [0; 5]
   for paddock in projection.paddocks {
-    amounts = balance_of(paddock)
-    rows.push(balance_row(paddock.name, amounts, places))
-    for column, amount in amounts { totals[column] += amount }
+    rows.push(balance_row(paddock.name, balance_of(paddock), places))
   }
 
-  rows.push(balance_row("Total", totals, places))
+  proof total_fits(projection.paddocks, paddock => paddock.starting, places)
+  proof total_fits(projection.paddocks, paddock => paddock.grown, places)
+  proof total_fits(projection.paddocks, paddock => paddock.eaten, places)
+  proof total_fits(projection.paddocks, paddock => paddock.grass, places)
+  proof total_fits(projection.paddocks, paddock => paddock.residual, places)
+  rows.push(balance_row("Total", total_balance(projection.paddocks), places))
   unicode.format_table(rows, [:left, :right, :right, :right, :right, :right])
 }
 
