@@ -97,6 +97,16 @@ fn verdict(projection: Projection, places: Places) -> Text {
 fn moves(projection: Projection, places: Places) -> Text {
   proved require all_fit(projection, places)
 
+  // The table has a row for each move, in order.
+  claim before unicode.format_table(cells, _) {
+    cells.size == projection.moves.size + 1 and every at, move in projection.moves {
+      cells[at + 1] is [date, from, to, feed]
+        and date == time.date_text(move.date)
+        and to == projection.paddocks[move.to].name
+        and shows(feed, move.feed, places)
+    }
+  }
+
   if projection.moves.is_empty() { return "None.\n" }
 
   var rows: List<List<Text>> = [["Date", "From", "To", "Kg to eat"]]
@@ -110,6 +120,18 @@ fn moves(projection: Projection, places: Places) -> Text {
 
 fn shortfalls(projection: Projection, places: Places) -> Text {
   proved require all_fit(projection, places)
+
+  // The table has a row for each shortfall, in order, and then their total.
+  claim before unicode.format_table(cells, _) {
+    cells.size == projection.shortfalls.size + 2
+      and cells[cells.size - 1] is [_, total]
+      and shows(total, projection.shortfalls.sum(shortfall => shortfall.amount), places)
+      and every at, shortfall in projection.shortfalls {
+        cells[at + 1] is [date, amount]
+          and date == time.date_text(shortfall.date)
+          and shows(amount, shortfall.amount, places)
+      }
+  }
 
   if projection.shortfalls.is_empty() { return "None.\n" }
 
@@ -148,8 +170,27 @@ fn balance_row(name: Str, amounts: [Mass], places: Places) -> List<Text> {
   row
 }
 
+// Whether the row shows what these paddocks add up to.
+spec fn shows_balance(row: [Text], paddocks: [Paddock], places: Places) -> Bool {
+  row is [_, starting, grown, eaten, remaining, residual]
+    and shows(starting, paddocks.sum(paddock => paddock.starting), places)
+    and shows(grown, paddocks.sum(paddock => paddock.grown), places)
+    and shows(eaten, paddocks.sum(paddock => paddock.eaten), places)
+    and shows(remaining, paddocks.sum(paddock => paddock.grass), places)
+    and shows(residual, paddocks.sum(paddock => paddock.residual), places)
+}
+
 fn balance(projection: Projection, places: Places) -> Text {
   proved require all_fit(projection, places)
+
+  // The table has a row for each paddock, in order, and then their totals.
+  claim before unicode.format_table(cells, _) {
+    cells.size == projection.paddocks.size + 2
+      and shows_balance(cells[cells.size - 1], projection.paddocks, places)
+      and every at, paddock in projection.paddocks {
+        shows_balance(cells[at + 1], [paddock], places) and cells[at + 1][0] == paddock.name
+      }
+  }
 
   var rows: List<List<Text>> = [["Paddock", "Starting", "Grown", "Eaten", "Remaining", "Residual"]]
   for paddock in projection.paddocks {
