@@ -33,10 +33,15 @@ data World {
   starts_in: Small?,
 }
 
+data Step { date: Date, from: Int?, to: Int, feed: i128 }
+data Balance { starting: i128, grown: i128, eaten: i128, remaining: i128, residual: i128 }
+
+fn Balance.spare(self) -> i128 { @remaining - @residual }
+
 data Outcome {
-  moves: List<(Date, Int)> = [],
+  moves: List<Step> = [],
   shortfalls: List<(Date, i128)> = [],
-  remaining: List<i128> = [],
+  balances: List<Balance> = [],
 }
 
 const day_count = 80
@@ -61,24 +66,31 @@ fn look_up(rows: [Row], date: Date) -> Int {
 
 fn World.expected(self) -> Outcome {
   var outcome = Outcome {}, herd_in: Int? = @starts_in.map(n => n % @fields.size)
-  var grass: List<Int> = @fields.map(field => field.area * field.cover * 10)
-  floors = @fields.map(field => field.area * field.residual * 10)
+  var grass = @fields.map(field => {
+    starting: i128 = field.area * field.cover * 10 * kilogram
+    residual: i128 = field.area * field.residual * 10 * kilogram
+    Balance { starting, grown: 0, eaten: 0, remaining: starting, residual }
+  })
 
   // The whole days for which each paddock has stood empty. It's -1 on the day that the herd leaves.
   var rested: List<Int> = @fields.map(field => (field.days_since_grazed else 1000) - 1)
   for day in 0..day_count {
     date = @date(day)
-    for i, field in @fields { grass[i] += field.area * look_up(@growth, date) }
+    for i, field in @fields {
+      growth = field.area * look_up(@growth, date) * kilogram
+      grass[i].grown += growth
+      grass[i].remaining += growth
+    }
 
     // The herd eats a kilogram at a time.
     var missed = 0
     for _ in 0..@need * 7 {
-      if herd_in is not some(here) or grass[here] <= floors[here] {
-        var best: Int? = none, most = 0
+      if herd_in is not some(here) or grass[here].spare() <= 0 {
+        var best: Int? = none, most: i128 = 0
         for i in 0..@fields.size {
-          if rested[i] >= look_up(@rest, date) and grass[i] - floors[i] > most {
+          if rested[i] >= look_up(@rest, date) and grass[i].spare() > most {
             best = i
-            most = grass[i] - floors[i]
+            most = grass[i].spare()
           }
         }
 
@@ -88,18 +100,20 @@ fn World.expected(self) -> Outcome {
         }
 
         if herd_in is some(left) { rested[left] = -1 }
+        outcome.moves.push(Step { date, from: herd_in, to: next, feed: most })
         herd_in = next
-        outcome.moves.push((date, next))
       }
 
-      grass[herd_in else panic("the herd has found a paddock")] -= 1
+      edit grazed = grass[herd_in else panic("the herd has found a paddock")]
+      grazed.eaten += kilogram
+      grazed.remaining -= kilogram
     }
 
     if missed > 0 { outcome.shortfalls.push((date, missed * kilogram)) }
     for edit days in rested { days += 1 }
   }
 
-  outcome.remaining = grass.map(kg => i128(kg) * kilogram)
+  outcome.balances = grass
   outcome
 }
 
@@ -127,9 +141,20 @@ fn World.actual(self) -> Outcome {
 
   projection = project(farm, @date(0), @date(day_count - 1))
   Outcome {
-    moves: projection.moves.map(move => (move.date, Int(move.to))),
+    moves: projection.moves.map(move => Step {
+      date: move.date,
+      from: move.from.map(at => Int(at)),
+      to: move.to,
+      feed: move.feed,
+    }),
     shortfalls: projection.shortfalls.map(short => (short.date, i128(short.amount))),
-    remaining: projection.paddocks.map(paddock => i128(paddock.grass)),
+    balances: projection.paddocks.map(paddock => Balance {
+      starting: paddock.starting,
+      grown: paddock.grown,
+      eaten: paddock.eaten,
+      remaining: paddock.grass,
+      residual: paddock.residual,
+    }),
   }
 }
 
@@ -148,6 +173,6 @@ test "a season that starts on 29 February is still in force the next January" {
   }
 
   // The grass only grows from 15 January to 28 February.
-  expect world.actual().remaining[0] == 45 * kilogram
+  expect world.actual().balances[0].remaining == 45 * kilogram
   expect world.actual() == world.expected()
 }
