@@ -102,6 +102,11 @@ fn moves(projection: Projection, places: Places) -> Text {
     cells.size == projection.moves.size + 1 and every at, move in projection.moves {
       cells[at + 1] is [date, from, to, feed]
         and date == time.date_text(move.date)
+        and (if move.from is some(left) {
+          from == projection.paddocks[left].name
+        } else {
+          from == "-"
+        })
         and to == projection.paddocks[move.to].name
         and shows(feed, move.feed, places)
     }
