@@ -1,16 +1,32 @@
-// Compares a projection with a slow, plain model of SPEC.md and NOTES.md, which works in whole
-// kilograms and shares no code with it. The numbers are few and small, so that ties are common.
+// Compares a projection of a farm's files with a slow, plain model of SPEC.md and NOTES.md, which
+// shares no code with the program. The numbers are few and small, so that ties are common.
+//
+// The model counts a file's figures in ten-thousandths, and a weight in the product of two of them.
 import time { Date }
-import ./amounts { Number, kilogram }
-import ./paddock { Paddock }
-import ./projection { Farm, RestDays, project }
-import ./seasons { MonthDay, Season }
+import ./farm_files { BadSheet, Sheet }
+import ./projection { project }
+
+const one = 10_000
+const kilogram = one * one
 
 type Small = Int where 0 <= it <= 6
 type Area = Int where 1 <= it <= 3
+type Digits = Int where 0 <= it <= 9999
+type Places = Int where 0 <= it <= 4
 type Few<T> = List<T> where 1 <= it.size <= 5
 
-data Field { area: Area, cover: Small, residual: Small, days_since_grazed: Small? }
+data Quantity { whole: Small, fraction: Digits = 0 }
+
+data Field {
+  area: Area,
+  area_less: Digits = 0,  // A fraction to take off, so that an area can be below 1 but never 0.
+  cover: Quantity,
+  height: Quantity,
+  days_since_grazed: Small?,
+}
+
+data Group { count: Small, appetite: Quantity }
+data Stick { per_cm: Quantity, base: Quantity, is_base_negative: Bool }
 
 // These starts lie around New Year and the leap day, which every run passes through.
 table Start | month: time.Month | day: time.Day {
@@ -22,15 +38,18 @@ table Start | month: time.Month | day: time.Day {
   march     | 3                 | 1
 }
 
-data Row { start: Start, value: Small }
+data Row { start: Start, value: Quantity }
 
 data World {
   fields: Few<Field>,
-  need: Small,
+  herd: Few<Group>,
+  stick: Stick,
   growth: Few<Row>,
   rest: Few<Row>,
   is_leap_year: Bool,
   starts_in: Small?,
+  places: Places,  // How many digits of each fraction are used.
+  is_vast: Bool,   // Scales the farm up until its weights need more than 64 bits.
 }
 
 data Step { date: Date, from: Int?, to: Int, feed: i128 }
@@ -39,6 +58,7 @@ data Balance { starting: i128, grown: i128, eaten: i128, remaining: i128, residu
 fn Balance.spare(self) -> i128 { @remaining - @residual }
 
 data Outcome {
+  need: i128,
   moves: List<Step> = [],
   shortfalls: List<(Date, i128)> = [],
   balances: List<Balance> = [],
@@ -51,8 +71,33 @@ fn World.date(self, day: Int) -> Date {
   first.plus_days(day) else panic("that's near the first day")
 }
 
+fn World.fraction(self, digits: Digits) -> Int { digits % 10.pow(@places) * 10.pow(4 - @places) }
+
+fn World.figure(self, quantity: Quantity, step: Int = 1) -> Int {
+  quantity.whole * step * one + @fraction(quantity.fraction)
+}
+
+fn World.kg(self, quantity: Quantity, step: Int = 1) -> Int {
+  @figure(quantity, if @is_vast { step * 10_000 } else { step })
+}
+
+// Scales a number of hectares or animals.
+fn World.scaled(self, count: Int) -> Int {
+  if @is_vast { count * 1_000_000 } else { count }
+}
+
+fn World.area(self, field: Field) -> Int { @scaled(field.area) * one - @fraction(field.area_less) }
+fn World.cover(self, field: Field) -> Int { @kg(field.cover, 10) }
+fn World.per_cm(self) -> Int { @kg(@stick.per_cm, 2) }
+
+fn World.base(self) -> Int {
+  @kg(@stick.base) * (if @stick.is_base_negative { -1 } else { 1 })
+}
+
+fn World.first_field(self) -> Int? { @starts_in.map(n => n % @fields.size) }
+
 // Walks back, round and round a leap year's calendar, until it meets the start of a season.
-fn look_up(rows: [Row], date: Date) -> Int {
+fn look_up(rows: [Row], date: Date) -> Quantity {
   var day = Date.of(2028, date.month, date.day) else panic("a leap year has every day")
   loop {
     for row in rows {
@@ -64,52 +109,57 @@ fn look_up(rows: [Row], date: Date) -> Int {
   }
 }
 
-fn World.expected(self) -> Outcome {
-  var outcome = Outcome {}, herd_in: Int? = @starts_in.map(n => n % @fields.size)
-  var grass = @fields.map(field => {
-    starting: i128 = field.area * field.cover * 10 * kilogram
-    residual: i128 = field.area * field.residual * 10 * kilogram
-    Balance { starting, grown: 0, eaten: 0, remaining: starting, residual }
-  })
+// Returns none if the field's height converts to a negative cover.
+fn World.opening_balance(self, field: Field) -> Balance? {
+  exact_cover = @figure(field.height) * @per_cm() + @base() * one
+  if exact_cover < 0 { return none }
+
+  starting = i128(@area(field)) * @cover(field)
+  residual = i128(@area(field)) * ((exact_cover + one - 1) / one)
+  Balance { starting, grown: 0, eaten: 0, remaining: starting, residual }
+}
+
+// Returns none if the farm has to be refused.
+fn World.expected(self) -> Outcome? {
+  need = @herd.sum(group => i128(@scaled(group.count)) * one * @kg(group.appetite))
+  var outcome = Outcome { need }, herd_in = @first_field(), grass = List<Balance>()
+  for field in @fields { grass.push(try @opening_balance(field)) }
 
   // The whole days for which each paddock has stood empty. It's -1 on the day that the herd leaves.
   var rested: List<Int> = @fields.map(field => (field.days_since_grazed else 1000) - 1)
   for day in 0..day_count {
     date = @date(day)
     for i, field in @fields {
-      growth = field.area * look_up(@growth, date) * kilogram
+      growth = i128(@area(field)) * @kg(look_up(@growth, date))
       grass[i].grown += growth
       grass[i].remaining += growth
     }
 
-    // The herd eats a kilogram at a time.
-    var missed = 0
-    for _ in 0..@need * 7 {
-      if herd_in is not some(here) or grass[here].spare() <= 0 {
-        var best: Int? = none, most: i128 = 0
-        for i in 0..@fields.size {
-          if rested[i] >= look_up(@rest, date) and grass[i].spare() > most {
-            best = i
-            most = grass[i].spare()
-          }
-        }
-
-        next = best else {
-          missed += 1
-          continue
-        }
-
-        if herd_in is some(left) { rested[left] = -1 }
-        outcome.moves.push(Step { date, from: herd_in, to: next, feed: most })
-        herd_in = next
+    var wanted = need
+    while wanted > 0 {
+      if herd_in is some(here) and grass[here].spare() > 0 {
+        meal = min(wanted, grass[here].spare())
+        grass[here].eaten += meal
+        grass[here].remaining -= meal
+        wanted -= meal
+        continue
       }
 
-      edit grazed = grass[herd_in else panic("the herd has found a paddock")]
-      grazed.eaten += kilogram
-      grazed.remaining -= kilogram
+      var best: Int? = none, most: i128 = 0
+      for i in 0..@fields.size {
+        if rested[i] >= look_up(@rest, date).whole and grass[i].spare() > most {
+          best = i
+          most = grass[i].spare()
+        }
+      }
+
+      next = best else break
+      if herd_in is some(left) { rested[left] = -1 }
+      outcome.moves.push(Step { date, from: herd_in, to: next, feed: most })
+      herd_in = next
     }
 
-    if missed > 0 { outcome.shortfalls.push((date, missed * kilogram)) }
+    if wanted > 0 { outcome.shortfalls.push((date, wanted)) }
     for edit days in rested { days += 1 }
   }
 
@@ -117,30 +167,58 @@ fn World.expected(self) -> Outcome {
   outcome
 }
 
-fn Row.starts(self) -> MonthDay { MonthDay { month: @start.month, day: @start.day } }
+fn name_of(field: Int) -> Text { "Field{field}" }
 
-fn World.actual(self) -> Outcome {
-  farm = Farm {
-    paddocks: @fields.map(
-      field => Paddock(
-        "Field",
-        Number(field.area),
-        cover: Number(field.cover * 10),
-        residual_cover: Number(field.residual * 10),
-        last_grazed: field.days_since_grazed.map(days => @date(-days)),
-      )
-    ),
-    herd_in: @starts_in.map(n => Size(n % @fields.size)),
-    daily_need: @need * 7 * kilogram,
-    growth: @growth.map(row => Season<amounts.Figure> {
-      starts: row.starts(),
-      value: Number(row.value),
-    }),
-    rest: @rest.map(row => Season<RestDays> { starts: row.starts(), value: row.value }),
+// Writes a figure as a file has it.
+fn World.cell(self, figure: Int) -> Text {
+  whole = "{if figure < 0 { "-" } else { "" }}{figure.abs() / one}"
+  if @places == 0 { return whole }
+  "{whole}.{(figure.abs() % one).zero_pad(4).first_bytes(@places)}"
+}
+
+// A table can't repeat a start, so this writes the first row for each, which `look_up` finds.
+fn season_lines(rows: [Row], cell: fn(Quantity) -> Text) -> Text {
+  var text = "", starts = Set<Start>()
+  for row in rows {
+    if starts.add(row.start) {
+      text.add("{row.start.month},{row.start.day},{cell(row.value)}\n")
+    }
   }
 
+  text
+}
+
+fn World.paddock_lines(self) -> Text {
+  var text = ""
+  for i, field in @fields {
+    figures = [@area(field), @cover(field), @figure(field.height)].map(figure => @cell(figure))
+    grazed: Text = if field.days_since_grazed is some(days) { "{@date(-days)}" } else { "" }
+    text.add("{name_of(i)},{figures.join(",")},{grazed}\n")
+  }
+
+  text
+}
+
+fn World.herd_lines(self) -> Text {
+  @herd.map(group => "{@scaled(group.count)},{@cell(@kg(group.appetite))}\n").join("")
+}
+
+fn World.file(self, sheet: Sheet) -> Text {
+  match sheet {
+    :paddocks => "name,area_ha,cover_kg_ha,residual_cm,last_grazed\n" + @paddock_lines()
+    :herd => "count,appetite_kg\n" + @herd_lines()
+    :conversion => "kg_ha_per_cm,base_kg_ha\n{@cell(@per_cm())},{@cell(@base())}\n"
+    :growth => "month,day,growth_kg_ha\n" + season_lines(@growth, rate => @cell(@kg(rate)))
+    :rest => "month,day,rest_days\n" + season_lines(@rest, days => "{days.whole}")
+  }
+}
+
+fn World.actual(self) -> Outcome {
+  var farm = farm_files.read_farm(@date(0), sheet => @file(sheet))
+  farm.herd_in = @first_field().map(at => Size(at))
   projection = project(farm, @date(0), @date(day_count - 1))
   Outcome {
+    need: projection.farm.daily_need,
     moves: projection.moves.map(move => Step {
       date: move.date,
       from: move.from.map(at => Int(at)),
@@ -158,21 +236,42 @@ fn World.actual(self) -> Outcome {
   }
 }
 
-test "a projection matches a plain model" (world: World) {
-  expect world.actual() == world.expected()
+fn World.check(self) {
+  if @expected() is some(outcome) {
+    expect @actual() == outcome
+  } else {
+    expect @actual() fails BadSheet {
+      message: "residual_cm: must convert to a cover from 0 to 10000000",
+      ..,
+    }
+  }
+}
+
+fn whole(number: Small) -> Quantity { Quantity { whole: number } }
+
+// Covers and residuals then both go up in tens.
+const ten_per_cm = Stick { per_cm: whole(5), base: whole(0), is_base_negative: false }
+
+test "a projection of a farm's files matches a plain model" (world: World) { world.check() }
+
+test "it matches in round numbers too, where ties are commonest" (world: World) {
+  World { ..world, stick: ten_per_cm, places: 0, is_vast: false }.check()
 }
 
 test "a season that starts on 29 February is still in force the next January" {
   world = World {
-    fields: [Field { area: 1, cover: 0, residual: 0, days_since_grazed: none }],
-    need: 0,
-    growth: [Row { start: :january, value: 1 }, Row { start: :leap_day, value: 0 }],
-    rest: [Row { start: :year_end, value: 0 }],
+    fields: [Field { area: 1, cover: whole(0), height: whole(0), days_since_grazed: none }],
+    herd: [Group { count: 0, appetite: whole(0) }],
+    stick: ten_per_cm,
+    growth: [Row { start: :january, value: whole(1) }, Row { start: :leap_day, value: whole(0) }],
+    rest: [Row { start: :year_end, value: whole(0) }],
     is_leap_year: false,
     starts_in: none,
+    places: 0,
+    is_vast: false,
   }
 
   // The grass only grows from 15 January to 28 February.
   expect world.actual().balances[0].remaining == 45 * kilogram
-  expect world.actual() == world.expected()
+  world.check()
 }
