@@ -1,5 +1,7 @@
 // These tests run the real main on a simulated machine.
 import server/scenarios { CommandResult, run_command, start_command, write_file }
+import ./model { World, day_count }
+import ./model_report
 
 const paddock_columns = "name,area_ha,cover_kg_ha,residual_cm,last_grazed\n"
 const three_days = "farm --from 2027-03-01 --to 2027-03-03"
@@ -48,6 +50,23 @@ test "a farm's files become a report" with scenarios {
     """
   with_farm(() => {
     expect run_command(three_days) == CommandResult { stdout: expected }
+  })
+}
+
+test "the report on any farm is the model's, and it balances" (world: World) with scenarios {
+  (first, last) = (world.date(0), world.date(day_count - 1))
+  start_in = world.first_field().map(at => "--start-in {model.name_of(at)}") else ""
+  scenarios.run(main, autostart: false, () => {
+    for sheet in farm_files.Sheet.all { write_file("farm/{sheet.name}.csv", world.file(sheet)) }
+    output = run_command("farm --from {first} --to {last} {start_in}")
+    if world.expected() is some(outcome) {
+      expect output.exit_code == 0 and output.stderr == ""
+      lines = model_report.squeeze(output.stdout)
+      model_report.expect_to_balance(lines, day_count)
+      expect lines == model_report.expected_lines(outcome, first, last)
+    } else {
+      expect output.exit_code == 2 and output.stdout == "" and output.stderr.contains("residual_cm")
+    }
   })
 }
 

@@ -7,7 +7,7 @@ import ./farm_files { BadSheet, Sheet }
 import ./projection { project }
 
 const one = 10_000
-const kilogram = one * one
+pub const kilogram = one * one
 
 type Small = Int where 0 <= it <= 6
 type Area = Int where 1 <= it <= 3
@@ -40,7 +40,7 @@ table Start | month: time.Month | day: time.Day {
 
 data Row { start: Start, value: Quantity }
 
-data World {
+pub data World {
   fields: Few<Field>,
   herd: Few<Group>,
   stick: Stick,
@@ -52,21 +52,21 @@ data World {
   is_vast: Bool,   // Scales the farm up until its weights need more than 64 bits.
 }
 
-data Step { date: Date, from: Int?, to: Int, feed: i128 }
-data Balance { starting: i128, grown: i128, eaten: i128, remaining: i128, residual: i128 }
+pub data Step { date: Date, from: Int?, to: Int, feed: i128 }
+pub data Balance { starting: i128, grown: i128, eaten: i128, remaining: i128, residual: i128 }
 
 fn Balance.spare(self) -> i128 { @remaining - @residual }
 
-data Outcome {
+pub data Outcome {
   need: i128,
   moves: List<Step> = [],
   shortfalls: List<(Date, i128)> = [],
   balances: List<Balance> = [],
 }
 
-const day_count = 80
+pub const day_count = 80
 
-fn World.date(self, day: Int) -> Date {
+pub fn World.date(self, day: Int) -> Date {
   first = Date.of(if @is_leap_year { 2027 } else { 2026 }, 12, 20) else panic("that's a date")
   first.plus_days(day) else panic("that's near the first day")
 }
@@ -94,7 +94,7 @@ fn World.base(self) -> Int {
   @kg(@stick.base) * (if @stick.is_base_negative { -1 } else { 1 })
 }
 
-fn World.first_field(self) -> Int? { @starts_in.map(n => n % @fields.size) }
+pub fn World.first_field(self) -> Int? { @starts_in.map(n => n % @fields.size) }
 
 // Walks back, round and round a leap year's calendar, until it meets the start of a season.
 fn look_up(rows: [Row], date: Date) -> Quantity {
@@ -120,7 +120,7 @@ fn World.opening_balance(self, field: Field) -> Balance? {
 }
 
 // Returns none if the farm has to be refused.
-fn World.expected(self) -> Outcome? {
+pub fn World.expected(self) -> Outcome? {
   need = @herd.sum(group => i128(@scaled(group.count)) * one * @kg(group.appetite))
   var outcome = Outcome { need }, herd_in = @first_field(), grass = List<Balance>()
   for field in @fields { grass.push(try @opening_balance(field)) }
@@ -167,7 +167,7 @@ fn World.expected(self) -> Outcome? {
   outcome
 }
 
-fn name_of(field: Int) -> Text { "Field{field}" }
+pub fn name_of(field: Int) -> Text { "Field{field}" }
 
 // Writes a figure as a file has it.
 fn World.cell(self, figure: Int) -> Text {
@@ -203,7 +203,7 @@ fn World.herd_lines(self) -> Text {
   @herd.map(group => "{@scaled(group.count)},{@cell(@kg(group.appetite))}\n").join("")
 }
 
-fn World.file(self, sheet: Sheet) -> Text {
+pub fn World.file(self, sheet: Sheet) -> Text {
   match sheet {
     :paddocks => "name,area_ha,cover_kg_ha,residual_cm,last_grazed\n" + @paddock_lines()
     :herd => "count,appetite_kg\n" + @herd_lines()
