@@ -91,6 +91,18 @@ test "a bad cell is refused" {
   expect fault(:rest, "1,1,-1") == "2: rest_days: must be at least 0"
 }
 
+test "no figure may be negative, or above the limit" {
+  bad = each("-1", "10000001")
+  range = "must be 0 to 10000000"
+  expect fault(:paddocks, "A,{bad},1,4,") == "2: area_ha: must be more than 0 and at most 10000000"
+  expect fault(:paddocks, "A,1,{bad},4,") == "2: cover_kg_ha: {range}"
+  expect fault(:paddocks, "A,1,1,{bad},") == "2: residual_cm: {range}"
+  expect fault(:herd, "A,{bad},1") == "2: count: {range}"
+  expect fault(:herd, "A,1,{bad}") == "2: appetite_kg: {range}"
+  expect fault(:conversion, "{bad},0") == "2: kg_ha_per_cm: {range}"
+  expect fault(:growth, "1,1,{bad}") == "2: growth_kg_ha: {range}"
+}
+
 test "a table can't be ambiguous, or name a day that doesn't exist" {
   expect fault(:conversion, "250,0\n200,0") == "3: there can only be one conversion"
   expect fault(:growth, "3,1,5\n4,1,5\n3,1,6") == "4: another season starts on the same day"

@@ -95,6 +95,13 @@ test "a bad file is named, and nothing is projected" with scenarios {
   })
 }
 
+test "a file that isn't UTF-8 is refused" with scenarios {
+  with_farm(() => {
+    write_file("farm/herd.csv", concat(["name,count,appetite_kg\nG", [0xe9], "nisses,5,16\n"]))
+    expect run_command(three_days) == refusal("farm/herd.csv: it isn't UTF-8 text")
+  })
+}
+
 test "the dates have to be real, and in order" with scenarios {
   with_farm(() => {
     backward = run_command("farm --from 2027-03-02 --to 2027-03-01")

@@ -26,3 +26,11 @@ expect_line squeezed "Total $standing $eaten $eaten $standing $standing"
 code=0
 "$PROGRAM" farm --from 2027-01-01 --to 2027-01-01 > /dev/full 2> err || code=$?
 [ "$code" = 3 ] || { echo "expected exit code 3, but got $code: $(cat err)"; exit 1; }
+
+# A link that leads out of the farm's folder is refused.
+mv farm/herd.csv herd.csv
+ln -s ../herd.csv farm/herd.csv
+code=0
+"$PROGRAM" farm --from 2027-01-01 --to 2027-01-01 > report 2> err || code=$?
+[ "$code" = 2 ] && [ ! -s report ] || { echo "expected a refusal, but got $code: $(cat err)"; exit 1; }
+grep -q '^grazing: farm/herd.csv: ' err
