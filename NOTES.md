@@ -9,9 +9,11 @@
 1. Grazing never takes a paddock below its residual.
 2. The herd never returns to a paddock before its rest is over, by the table's value on the day of return, even if it goes hungry.
 3. Starting grass plus growth, less what's eaten, equals what remains.
-4. No shortfall is hidden: whatever the herd needs is either eaten or reported as short.
+4. No shortfall is hidden: whatever the herd needs each day is either eaten or reported as short, once, under that date.
 5. No shortfall is a false alarm: the herd only goes short when there's nothing that it may eat.
 6. When the herd moves, it goes to the eligible paddock with the most to eat.
+7. Each paddock gets each day's growth exactly once.
+8. The herd only eats in paddocks that it has been in that day.
 
 ## Other rules
 - Amounts in the report are exact. They all have the fewest decimal places that show every one of them in full. The only rounding is of a residual's cover, up to the next 0.0001 kg a hectare.
