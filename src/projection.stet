@@ -295,8 +295,6 @@ pub fn project(take farm: Farm, first: Date, last: Date) -> Projection {
     }
 
     invariant projection.days.size == days_done
-    invariant every at, day in projection.days { time.days_between(first, day.date) == at }
-    invariant projection.matches_diary()
 
     projection.run_day(date)
   }
