@@ -81,6 +81,31 @@ test "the herd can start in a paddock, even one that it couldn't move to" with s
   })
 }
 
+test "a paddock can't be listed twice by a name that only looks the same" with scenarios {
+  twin = each("Long Acre\u{200e}", "Long\u{a0}Acre", "Long Acre\u{200b}")
+  with_farm(() => {
+    write_file("farm/paddocks.csv", "{paddock_columns}{twin},1,1700,4,\nLong Acre,1,1700,4,\n")
+    expect run_command(three_days)
+      == refusal("paddocks.csv, line 3: there's already a paddock called Long Acre")
+  })
+}
+
+test "a paddock can't be called what the report calls a total, or no paddock" with scenarios {
+  name = each("Total", "TOTAL", "-")
+  with_farm(() => {
+    write_file("farm/paddocks.csv", "{paddock_columns}Top,1,1700,4,\n{name},1,1700,4,\n")
+    expect run_command(three_days)
+      == refusal("paddocks.csv, line 3: name: can't be {name}, which the report uses")
+  })
+}
+
+test "the herd can start in a paddock whose name has an invisible mark" with scenarios {
+  with_farm(() => {
+    write_file("farm/paddocks.csv", "{paddock_columns}Top\u{200e},1,2000,4,\n")
+    expect run_command("{three_days} --start-in Top").stdout.contains("Moves\nNone.\n")
+  })
+}
+
 test "a bad file is named, and nothing is projected" with scenarios {
   with_farm(() => {
     expect run_command("nowhere --from 2027-03-01 --to 2027-03-03")
