@@ -3,6 +3,7 @@ import csv
 import time { Date }
 import unicode
 import ./amounts { Conversion, Figure, Mass, Number, max_figure, weigh }
+import ./names
 import ./paddock { Paddock }
 import ./projection { Farm, RestDays }
 import ./seasons { MonthDay, Season, Seasons }
@@ -112,11 +113,16 @@ fn read_paddocks(text: Str, conversion: Conversion, first_day: Date) -> List<Pad
     every paddock in result { paddock.last_grazed is not some(left) or left <= first_day }
   }
 
-  var paddocks = List<Paddock>(), names = Set<Text>()
+  var paddocks = List<Paddock>(), keys = Set<Text>()
   for (line, row) in read_rows<PaddockRow>(:paddocks, text) {
     name = unicode.trim(row.name)
-    if name.is_empty() { refuse(:paddocks, line, "name: can't be blank") }
-    if not names.add(unicode.name_key(name)) {
+    key = names.key(name)
+    if key.is_empty() { refuse(:paddocks, line, "name: can't be blank") }
+    if names.is_reserved(name) {
+      refuse(:paddocks, line, "name: can't be {name}, which the report uses")
+    }
+
+    if not keys.add(key) {
       refuse(:paddocks, line, "there's already a paddock called {name}")
     }
 

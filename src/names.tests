@@ -1,6 +1,5 @@
 // Draws paddocks' names from awkward pieces, and reads the report as a farmer would see it.
 import time { Date }
-import unicode
 import ./farm_files
 import ./projection { Farm, project }
 import ./report

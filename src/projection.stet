@@ -1,8 +1,8 @@
 // Runs a farm forward a day at a time. A paddock is known by its position in the farm's list.
 import time { Date }
-import unicode
 import ./amounts { Figure, Mass }
 import ./diary { Day }
+import ./names
 import ./paddock { Paddock }
 import ./rotation
 import ./seasons { Seasons }
@@ -18,9 +18,9 @@ pub data Farm {
   herd_in: Size? = none,  // If it's in no paddock, the first move brings it in.
 } where herd_in is not some(at) or at < paddocks.size
 
-// Finds a paddock by its name, whatever its case.
+// Finds a paddock by its name, or by one that reads the same.
 pub fn Farm.find(self, name: Str) -> Size? {
-  @paddocks.find_where(paddock => unicode.name_key(paddock.name) == unicode.name_key(name))
+  @paddocks.find_where(paddock => names.key(paddock.name) == names.key(name))
 }
 
 // `feed` is what the new paddock had above its residual when the herd arrived.

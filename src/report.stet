@@ -2,6 +2,7 @@
 import time
 import unicode
 import ./amounts { Mass, kilogram }
+import ./names
 import ./paddock { Paddock }
 import ./projection { Projection }
 
@@ -105,7 +106,7 @@ fn moves(projection: Projection, places: Places) -> Text {
         and (if move.from is some(left) {
           from == projection.paddocks[left].name
         } else {
-          from == "-"
+          from == names.no_paddock
         })
         and to == projection.paddocks[move.to].name
         and shows(feed, move.feed, places)
@@ -116,7 +117,7 @@ fn moves(projection: Projection, places: Places) -> Text {
 
   var rows: List<List<Text>> = [["Date", "From", "To", "Kg to eat"]]
   for move in projection.moves {
-    from: Text = if move.from is some(at) { projection.paddocks[at].name } else { "-" }
+    from: Text = if move.from is some(at) { projection.paddocks[at].name } else { names.no_paddock }
     rows.push(["{move.date}", from, projection.paddocks[move.to].name, kg(move.feed, places)])
   }
 
@@ -207,7 +208,7 @@ fn balance(projection: Projection, places: Places) -> Text {
   proof total_fits(projection.paddocks, paddock => paddock.eaten, places)
   proof total_fits(projection.paddocks, paddock => paddock.grass, places)
   proof total_fits(projection.paddocks, paddock => paddock.residual, places)
-  rows.push(balance_row("Total", total_balance(projection.paddocks), places))
+  rows.push(balance_row(names.total, total_balance(projection.paddocks), places))
   unicode.format_table(rows, [:left, :right, :right, :right, :right, :right])
 }
 
