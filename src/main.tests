@@ -137,6 +137,14 @@ test "the dates have to be real, and in order" with scenarios {
   })
 }
 
+test "a paddock can't have been left during the projection" with scenarios {
+  with_farm(() => {
+    write_file("farm/paddocks.csv", "{paddock_columns}Top,1,1600,4,2027-03-02\n")
+    expect run_command(three_days)
+      == refusal("paddocks.csv, line 2: last_grazed: can't be after the first day, 2027-03-01")
+  })
+}
+
 test "a reader that goes away ends the tool with 141" with scenarios {
   with_farm(() => {
     process = start_command(three_days)

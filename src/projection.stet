@@ -231,8 +231,8 @@ fn Projection.run_day(edit self, date: Date) {
 
 // Projects the days from `first` to `last`, including both.
 pub fn project(take farm: Farm, first: Date, last: Date) -> Projection {
-  require first <= last
-  require not farm.paddocks.any(paddock => is_left_after(paddock, first))
+  proved require first <= last
+  proved require not farm.paddocks.any(paddock => is_left_after(paddock, first))
   claim result.farm == old farm and result.today == last
   claim terminates
 
