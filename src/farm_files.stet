@@ -93,7 +93,8 @@ fn read_conversion(text: Str) -> Conversion {
 // Whether this is the row's paddock, before anything has grown or been eaten. Its residual is its
 // area times the cover at its height, rounded up to a Figure.
 spec fn PaddockRow.describes(self, paddock: Paddock, conversion: Conversion) -> Bool {
-  paddock.area_ha == @area_ha
+  paddock.name == unicode.trim(@name)
+    and paddock.area_ha == @area_ha
     and paddock.starting == @area_ha.units * @cover_kg_ha.units
     and paddock.residual == @area_ha.units * conversion.exact_cover(@residual_cm).ceil_div(10_000)
     and paddock.last_grazed == @last_grazed
@@ -182,21 +183,39 @@ fn read_seasons<Row: csv.Csv + Owned, T: Plain>(
   found
 }
 
+spec fn is_day(start: MonthDay, month: Int, day: Int) -> Bool {
+  start.month == month and start.day == day
+}
+
+fn read_growth(text: Str) -> Seasons<Figure> {
+  // Each row becomes one season, with its own start and value.
+  claim if succeeds and read_rows<GrowthRow>(:growth, text) returns rows {
+    result.size == rows.size and every at, (_, row) in rows {
+      is_day(result[at].starts, row.month, row.day) and result[at].value == row.growth_kg_ha
+    }
+  }
+
+  read_seasons<GrowthRow, Figure>(:growth, text, row => (row.month, row.day, row.growth_kg_ha))
+}
+
+fn read_rest(text: Str) -> Seasons<RestDays> {
+  // Each row becomes one season, with its own start and value.
+  claim if succeeds and read_rows<RestRow>(:rest, text) returns rows {
+    result.size == rows.size and every at, (_, row) in rows {
+      is_day(result[at].starts, row.month, row.day) and result[at].value == row.rest_days
+    }
+  }
+
+  read_seasons<RestRow, RestDays>(:rest, text, row => (row.month, row.day, row.rest_days))
+}
+
 // Returns the farm on the morning of `first_day`. `text_of` gives each file's contents.
 pub fn read_farm<E>(first_day: Date, text_of: fn(Sheet) -> Text fails E) -> Farm {
   conversion = read_conversion(text_of(:conversion))
   Farm {
     paddocks: read_paddocks(text_of(:paddocks), conversion, first_day),
     daily_need: read_daily_need(text_of(:herd)),
-    growth: read_seasons<GrowthRow, Figure>(
-      :growth,
-      text_of(:growth),
-      row => (row.month, row.day, row.growth_kg_ha),
-    ),
-    rest: read_seasons<RestRow, RestDays>(
-      :rest,
-      text_of(:rest),
-      row => (row.month, row.day, row.rest_days),
-    ),
+    growth: read_growth(text_of(:growth)),
+    rest: read_rest(text_of(:rest)),
   }
 }
