@@ -25,5 +25,6 @@
 - A season that starts on 29 February starts on 1 March in other years. Seasons may be listed in any order, but two in one table can't start on the same day.
 - An area, a cover, a height, a rate, an appetite or a count is at most 10,000,000, which keeps the exact totals from overflowing. So is the cover that a residual converts to. None may be negative, and an area can't be 0.
 - Every file needs a row, and all of its columns, even `last_grazed`, so that a misspelled heading can't drop a rest. `last_grazed` can't be after the first day.
+- No two columns may have the same heading, even if they're ignored, and a row needs as many cells as the header.
 - Paddocks' names have to differ by more than case, the kind or number of spaces between their words, and invisible or control characters. None of those matter in `--start-in`, and case doesn't matter in a heading. A name can't look blank, or be `Total` or `-`, which the report uses. Letters of different alphabets count as different, even if they look alike.
 - The files are UTF-8, with commas between cells. The tool only reads inside the farm's folder, so a link that leads out of it is refused.

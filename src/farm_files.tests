@@ -54,6 +54,21 @@ test "a file may be as untidy as a spreadsheet leaves it" {
   expect read_with(:herd, text).daily_need == 36 * kilogram
 }
 
+test "every row of a long file is read" {
+  numbers = List.filled_by(2000, at => at + 1)
+  herd = numbers.map(number => "Cow,1,{number}\n").join("")
+  expect read_with(:herd, "{header(:herd)}{herd}").daily_need == numbers.sum() * kilogram
+
+  paddocks = numbers.map(number => "{number},1,1,4,\n").join("")
+  expect read_with(:paddocks, "{header(:paddocks)}{paddocks}").paddocks.map(paddock => paddock.name)
+    == numbers.map(number => "{number}")
+}
+
+test "animals that are listed alike are all fed, with or without a name" {
+  herd = "Cow,1,15\nCow,1,15\n,1,15\n,1,15\n"
+  expect read_with(:herd, "{header(:herd)}{herd}").daily_need == 60 * kilogram
+}
+
 test "a misspelled column is refused, even one whose cells may be blank" {
   expect read_with(
     :paddocks,
@@ -64,6 +79,15 @@ test "a misspelled column is refused, even one whose cells may be blank" {
 test "a file with no rows is refused" {
   expect fault(each(Sheet.all), "") == "there are no rows"
   expect read_with(:herd, "") fails BadSheet { message: "there's no column called count", .. }
+}
+
+test "a heading can't be repeated, and a row can't be short of a cell" {
+  expect read_with(:herd, "count,appetite_kg,note,Note\n1,1,,\n") fails BadSheet {
+    message: "two columns have the same name",
+    ..,
+  }
+
+  expect fault(:paddocks, "A,1,1,4") == "2: a row has a different number of cells than the header"
 }
 
 test "a bad paddock is refused" {
