@@ -88,6 +88,9 @@ fn total_short(projection: Projection) -> Mass {
 fn verdict(projection: Projection, places: Places) -> Text {
   proved require all_fit(projection, places)
 
+  // **Nothing hidden.** The farmer is told that the grass lasts just when there's no shortfall.
+  claim result.starts_with("The grass lasts") == projection.shortfalls.is_empty()
+
   first = projection.shortfalls.first() else return "The grass lasts, with no shortfall.\n"
   days = projection.shortfalls.size.with_noun("day", "days")
   proof total_fits(projection.shortfalls, shortfall => shortfall.amount, places)
@@ -97,6 +100,9 @@ fn verdict(projection: Projection, places: Places) -> Text {
 
 fn moves(projection: Projection, places: Places) -> Text {
   proved require all_fit(projection, places)
+
+  // If there are any moves, the result is their whole table.
+  claim projection.moves.is_empty() or unicode.format_table returned result
 
   // The table has a row for each move, in order.
   claim before unicode.format_table(cells, _) {
@@ -126,6 +132,9 @@ fn moves(projection: Projection, places: Places) -> Text {
 
 fn shortfalls(projection: Projection, places: Places) -> Text {
   proved require all_fit(projection, places)
+
+  // If there are any shortfalls, the result is their whole table.
+  claim projection.shortfalls.is_empty() or unicode.format_table returned result
 
   // The table has a row for each shortfall, in order, and then their total.
   claim before unicode.format_table(cells, _) {
@@ -188,6 +197,8 @@ spec fn shows_balance(row: [Text], paddocks: [Paddock], places: Places) -> Bool 
 
 fn balance(projection: Projection, places: Places) -> Text {
   proved require all_fit(projection, places)
+
+  claim unicode.format_table returned result
 
   // The table has a row for each paddock, in order, and then their totals.
   claim before unicode.format_table(cells, _) {
