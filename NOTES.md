@@ -22,7 +22,7 @@
 - A paddock may start below its residual. It isn't grazed until it has grown past it.
 - Any grass above the residual is worth a move, however little.
 - `--start-in` says where the herd is, so it's accepted even if that paddock isn't rested.
-- A season that starts on 29 February starts on 1 March in other years. Seasons may be listed in any order, but two in one table can't start on the same day.
+- A season that starts on 29 February starts on 1 March in other years, unless another is listed for that day. Seasons may be listed in any order, but two in one table can't start on the same day.
 - An area, a cover, a height, a rate, an appetite or a count is at most 10,000,000, which keeps the exact totals from overflowing. So is the cover that a residual converts to. None may be negative, and an area can't be 0.
 - Every file needs a row, and all of its columns, even `last_grazed`, so that a misspelled heading can't drop a rest. `last_grazed` can't be after the first day.
 - No two columns may have the same heading, even if they're ignored, and a row needs as many cells as the header.

@@ -78,6 +78,7 @@ test "the herd can start in a paddock, even one that it couldn't move to" with s
 
     expect run_command("{three_days} --start-in Moor")
       == refusal("--start-in: there's no paddock called Moor")
+    expect run_command("{three_days} --start-in {each("Mil", "ill", "Mills")}").exit_code == 2
   })
 }
 

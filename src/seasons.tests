@@ -25,6 +25,12 @@ test "a season that starts on 29 February starts on 1 March in other years" {
   expect value_on(seasons, "2027-03-01") == 2
 }
 
+test "in those years, it gives way to a season that's listed for 1 March" {
+  seasons: Seasons<Int> = [season(2, 29, 1), season(3, 1, 2)]
+  expect value_on(seasons, "2028-02-29") == 1
+  expect value_on(seasons, "2027-03-01") == 2 and value_on(seasons, "2027-02-28") == 2
+}
+
 test "a season can only start on a real day" {
   expect MonthDay.of(2, 29) is not none
   expect MonthDay.of(2, 30) is none and MonthDay.of(13, 1) is none and MonthDay.of(1, 0) is none
