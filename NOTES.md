@@ -4,6 +4,11 @@
 1. **Does the herd move every day?** SPEC.md could be read that way, but then any farm with fewer paddocks than rest days would go short with grass to spare. So the herd stays until its paddock is down to the residual, and moves then, partway through the day.
 2. **When is a rest over?** The day that the herd leaves and the day that it returns aren't days of rest. After leaving on 1 March, a 20-day rest lets it back on 22 March. Counting by the difference of the dates would allow 21 March, so this is the safer reading.
 3. **Where does a herd wait when it has nowhere to go?** SPEC.md has no yard, so the herd stays where it is and eats each day's regrowth above the residual. That paddock's rest only begins when the herd leaves it.
+4. **Should likely slips in the files be refused?** These are accepted, and can change the answer. Refusing them would also refuse some honest files.
+   - A cell under a blank heading is ignored. So under `count,appetite_kg,` the row `1,200,15` is one animal that eats 200 kg.
+   - herd.csv's names aren't read, so a row of totals counts as more animals.
+   - `kg_ha_per_cm` may be 0, and then a residual's height makes no difference.
+5. **Should `--start-in` be refused for a paddock that isn't rested?** It says where the herd is, so it's accepted, and the herd grazes there from the first day. It isn't counted as a return.
 
 ## Rules that must always hold
 1. Grazing never takes a paddock below its residual.
@@ -21,7 +26,6 @@
 - Growth is the same for each hectare of the farm, whether or not it's being grazed. It can't be negative, and cover has no ceiling.
 - A paddock may start below its residual. It isn't grazed until it has grown past it.
 - Any grass above the residual is worth a move, however little.
-- `--start-in` says where the herd is, so it's accepted even if that paddock isn't rested.
 - A season that starts on 29 February starts on 1 March in other years, unless another is listed for that day. Seasons may be listed in any order, but two in one table can't start on the same day.
 - An area, a cover, a height, a rate, an appetite or a count is at most 10,000,000, which keeps the exact totals from overflowing. So is the cover that a residual converts to. None may be negative, and an area can't be 0.
 - Every file needs a row, and all of its columns, even `last_grazed`, so that a misspelled heading can't drop a rest. `last_grazed` can't be after the first day.
