@@ -5,13 +5,16 @@ import ./paddock { Paddock }
 import ./projection { Farm, Move, Shortfall, total_eaten, total_short }
 import ./rotation
 import ./seasons
+import ./silage { Meal, Store, total_fed }
 
 pub spec data Day {
   date: Date,
   morning: List<Paddock>,  // After the day's growth, and before the herd eats.
   evening: List<Paddock>,
   woke_in: Size?,
+  store: Store,  // As it was in the morning.
   moves: List<Move>,
+  meals: List<Meal>,
   shortfalls: List<Shortfall>,
 }
 
@@ -28,7 +31,7 @@ pub spec fn has_been_in(woke_in: Size?, moves: [Move], paddock: Int) -> Bool {
 // **Growth.** The day starts with the herd where it was, and with the paddocks as they were but for
 // one day's growth.
 pub spec fn Day.follows(self, farm: Farm, paddocks: [Paddock], herd_in: Size?) -> Bool {
-  @woke_in == herd_in and has_grown(farm, @date, paddocks, @morning)
+  @woke_in == herd_in and @store.today == @date and has_grown(farm, @date, paddocks, @morning)
 }
 
 spec fn has_grown(farm: Farm, date: Date, before: [Paddock], after: [Paddock]) -> Bool {
@@ -45,6 +48,8 @@ pub spec fn Day.keeps_the_rules(self, farm: Farm) -> Bool {
   @has_no_trespass()
     and @hides_nothing(farm)
     and @has_no_false_alarm(farm)
+    and @has_true_meals()
+    and @has_no_needless_meal(farm)
     and @has_no_false_rest()
     and @has_true_moves()
     and @has_best_moves(farm)
@@ -63,19 +68,37 @@ pub spec fn Day.has_no_trespass(self) -> Bool {
 
 // **Nothing hidden.** Whatever the herd doesn't get is one shortfall, with the day's date.
 spec fn Day.hides_nothing(self, farm: Farm) -> Bool {
-  total_eaten(@evening) - total_eaten(@morning) + total_short(@shortfalls) == farm.daily_need
+  total_eaten(@evening) - total_eaten(@morning) + total_fed(@meals) + total_short(@shortfalls)
+      == farm.daily_need
     and @shortfalls.size <= 1
     and every shortfall in @shortfalls {
       shortfall.date == @date and 0 < shortfall.amount <= farm.daily_need
     }
 }
 
-// **No false alarm.** The herd only goes short when there's nothing that it may eat.
-spec fn Day.has_no_false_alarm(self, farm: Farm) -> Bool {
-  @shortfalls.is_empty() or every at, paddock in @evening {
+// Whether the evening finds no grass that the herd may eat.
+spec fn Day.is_out_of_grass(self, farm: Farm) -> Bool {
+  every at, paddock in @evening {
     not rotation.is_eligible(paddock, @date, seasons.on(farm.rest, @date).value)
       and (@slept_in() is not some(here) or here != at or paddock.grass <= paddock.residual)
   }
+}
+
+// **No false alarm.** The herd only goes short when there's no grass that it may eat, and it's had
+// all the silage that's ready.
+spec fn Day.has_no_false_alarm(self, farm: Farm) -> Bool {
+  @shortfalls.is_empty() or (@is_out_of_grass(farm) and total_fed(@meals) == @store.available())
+}
+
+// **Not early, and not twice.** A meal comes out of what's ready that day, less all earlier meals.
+spec fn Day.has_true_meals(self) -> Bool {
+  @meals.size <= 1
+    and every meal in @meals { meal.date == @date and 0 < meal.amount <= @store.available() }
+}
+
+// **Grass first.** Silage is only fed when there's no grass that the herd may eat.
+spec fn Day.has_no_needless_meal(self, farm: Farm) -> Bool {
+  @meals.is_empty() or @is_out_of_grass(farm)
 }
 
 // **No false rest.** A rest begins just when the herd leaves, so a paddock is never closed to a

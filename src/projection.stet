@@ -6,6 +6,7 @@ import ./names
 import ./paddock { Paddock }
 import ./rotation
 import ./seasons { Seasons }
+import ./silage { Silage, Store, total_fed }
 
 pub type RestDays = Int where it >= 0
 
@@ -16,11 +17,17 @@ pub data Farm {
   growth: Seasons<Figure>,  // In kg per hectare per day.
   rest: Seasons<RestDays>,
   herd_in: Size? = none,  // If it's in no paddock, the first move brings it in.
+  silage: Silage? = none,
 } where herd_in is not some(at) or at < paddocks.size
 
 // Finds a paddock by its name, or by one that reads the same.
 pub fn Farm.find(self, name: Str) -> Size? {
   @paddocks.find_where(paddock => names.key(paddock.name) == names.key(name))
+}
+
+// A farm with no silage is projected with a store that stays empty.
+fn Farm.opening_store(self, first_day: Date) -> Store {
+  Store(@silage else Silage { starting: 0, loss_percent: 0, wait_days: 0 }, first_day)
 }
 
 // `feed` is what the new paddock had above its residual when the herd arrived.
@@ -34,11 +41,18 @@ pub type Projection {
   pub readonly herd_in: Size?,
   pub readonly moves: List<Move>,
   pub readonly shortfalls: List<Shortfall>,
+  pub readonly store: Store,
   pub readonly days: ProofOnly<List<Day>>,
 }
   claim @paddocks.size == @farm.paddocks.size
   claim every at, paddock in @paddocks { paddock.is_same_field(@farm.paddocks[at]) }
   claim if @herd_in is some(at) { at < @paddocks.size }
+  claim @store.today == @today
+  claim if @farm.silage is some(silage) {
+    @store.silage == silage
+  } else {
+    @store.silage.starting == 0
+  }
 
   // **Rest.** However the herd gets there, it's never back in a paddock too soon after any move out
   // of it, or after the farmer's own last grazing.
@@ -107,7 +121,8 @@ spec fn Projection.has_run_out(self) -> Bool {
   @herd_in is not some(at) or @paddocks[at].grass <= @paddocks[at].residual
 }
 
-// Whether the diary runs without a gap from the farm to these paddocks, moves and shortfalls.
+// Whether the diary runs without a gap from the farm to these paddocks, moves, meals and
+// shortfalls.
 spec fn Projection.matches_diary(self) -> Bool {
   (every at, day in @days {
     day.follows(
@@ -115,10 +130,13 @@ spec fn Projection.matches_diary(self) -> Bool {
       diary.paddocks_after(@farm, @days[..at]),
       diary.herd_after(@farm, @days[..at]),
     )
+      and day.store.silage == @store.silage
+      and day.store.meals == @days[..at].flat_map(earlier => earlier.meals)
   })
     and @paddocks == diary.paddocks_after(@farm, @days)
     and @herd_in == diary.herd_after(@farm, @days)
     and @moves == @days.flat_map(day => day.moves)
+    and @store.meals == @days.flat_map(day => day.meals)
     and @shortfalls == @days.flat_map(day => day.shortfalls)
 }
 
@@ -129,7 +147,9 @@ spec fn Projection.day_since(self, morning: Projection) -> Day {
     morning: morning.paddocks,
     evening: @paddocks,
     woke_in: morning.herd_in,
+    store: morning.store,
     moves: @moves[min(morning.moves.size, @moves.size)..],
+    meals: @store.meals[min(morning.store.meals.size, @store.meals.size)..],
     shortfalls: @shortfalls[min(morning.shortfalls.size, @shortfalls.size)..],
   }
 }
@@ -156,9 +176,11 @@ fn Projection.graze(edit self, wanted: Mass) -> Mass {
 }
 
 // The herd moves on whenever it's hungry and its paddock is bare, so it may move several times.
+// It only gets silage once there's nowhere left to go.
 fn Projection.feed_herd(edit self) {
   claim @day_since(old self).keeps_the_rules(@farm)
   claim @moves == old @moves + @day_since(old self).moves
+  claim @store.meals == old @store.meals + @day_since(old self).meals
   claim @shortfalls == old @shortfalls + @day_since(old self).shortfalls
   claim @herd_in == @day_since(old self).slept_in()
   claim @today == old @today and @farm == old @farm
@@ -192,6 +214,7 @@ fn Projection.feed_herd(edit self) {
     hunger = @graze(hunger)
   }
 
+  hunger -= @store.feed(hunger)
   if hunger > 0 { @shortfalls.push(Shortfall { date: @today, amount: hunger }) }
 }
 
@@ -209,6 +232,7 @@ fn Projection.start_day(edit self, date: Date) {
   claim @today == date and @farm == old @farm and @shortfalls == old @shortfalls
 
   @today = date
+  @store.start_day(date)
   rate = seasons.on(@farm.growth, date).value
   for edit paddock in @paddocks { paddock.grow(rate) }
 }
@@ -221,6 +245,7 @@ fn Projection.run_day(edit self, date: Date) {
     and @days == old @days + [day]
     and day.date == date
     and day.keeps_the_rules(@farm)
+    and @store.meals == old @store.meals + day.meals
     and @shortfalls == old @shortfalls + day.shortfalls
 
   @start_day(date)
@@ -236,9 +261,10 @@ pub fn project(take farm: Farm, first: Date, last: Date) -> Projection {
   claim result.farm == old farm and result.today == last
   claim terminates
 
-  // Over the whole projection, all that the herd needs is either eaten or reported as short.
+  // Over the whole projection, all that the herd needs is grazed, fed or reported as short.
   claim total_eaten(result.paddocks)
       - total_eaten(result.farm.paddocks)
+      + total_fed(result.store.meals)
       + total_short(result.shortfalls)
     == result.farm.daily_need * (time.days_between(first, last) + 1)
 
@@ -269,6 +295,7 @@ pub fn project(take farm: Farm, first: Date, last: Date) -> Projection {
   var projection = Projection {
     paddocks: farm.paddocks,
     herd_in: farm.herd_in,
+    store: farm.opening_store(first),
     farm,
     today: first,
     moves: [],
@@ -279,6 +306,7 @@ pub fn project(take farm: Farm, first: Date, last: Date) -> Projection {
   for days_done, date in first.through(last) {
     invariant total_eaten(projection.paddocks)
         - total_eaten(projection.farm.paddocks)
+        + total_fed(projection.store.meals)
         + total_short(projection.shortfalls)
       == projection.farm.daily_need * days_done
 

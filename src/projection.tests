@@ -1,5 +1,6 @@
 import ./amounts { kilogram }
 import ./seasons { MonthDay, Season }
+import ./silage { Meal }
 
 fn march(day: Int) -> Date { Date.of(2027, 3, day) else panic("that's a date") }
 
@@ -80,4 +81,24 @@ test "the paddock that the herd starts in rests from the day that it leaves" {
 test "a herd that needs nothing never moves" {
   projection = project(Farm { ..farm_of([field(100)]), daily_need: 0 }, march(1), march(9))
   expect projection.moves.is_empty() and projection.shortfalls.is_empty()
+}
+
+fn meal(day: Int, kg: Int) -> Meal { Meal { date: march(day), amount: kg * kilogram } }
+
+fn Farm.with_silage(self, kg: Int) -> Farm {
+  Farm { ..self, silage: Silage { starting: kg * kilogram, loss_percent: 0, wait_days: 0 } }
+}
+
+test "silage is fed once every paddock is bare, and the herd goes short when that's gone too" {
+  projection = project(farm_of([field(120), field(110)]).with_silage(200), march(1), march(5))
+  expect projection.route() == [(1, 0), (2, 1)]
+  expect projection.store.meals == [meal(3, 70), meal(4, 100), meal(5, 30)]
+  expect projection.shortfalls == [short(5, 70)]
+}
+
+test "a herd in no paddock is fed silage until one is rested" {
+  farm = farm_of([field(5000, last_grazed: march(1))], rest: 2).with_silage(1000)
+  projection = project(farm, march(2), march(5))
+  expect projection.store.meals == [meal(2, 100), meal(3, 100)]
+  expect projection.route() == [(4, 0)] and projection.shortfalls.is_empty()
 }
