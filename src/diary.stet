@@ -39,7 +39,7 @@ spec fn has_grown(farm: Farm, date: Date, before: [Paddock], after: [Paddock]) -
     paddock.grown
         == before[at].grown + paddock.area_ha.units * seasons.on(farm.growth, date).value.units
       and paddock.eaten == before[at].eaten
-      and paddock.last_grazed == before[at].last_grazed
+      and paddock.rest_began == before[at].rest_began
       and paddock.is_same_field(before[at])
   }
 }
@@ -106,9 +106,9 @@ spec fn Day.has_no_needless_meal(self, farm: Farm) -> Bool {
 pub spec fn Day.has_no_false_rest(self) -> Bool {
   @evening.size == @morning.size and every at, paddock in @evening {
     if any move in @moves { move.from is some(from) and from == at } {
-      paddock.last_grazed == @date
+      paddock.rest_began == @date
     } else {
-      paddock.last_grazed == @morning[at].last_grazed
+      paddock.rest_began == @morning[at].rest_began
     }
   }
 }

@@ -97,7 +97,7 @@ spec fn PaddockRow.describes(self, paddock: Paddock, conversion: Conversion) -> 
     and paddock.area_ha == @area_ha
     and paddock.starting == @area_ha.units * @cover_kg_ha.units
     and paddock.residual == @area_ha.units * conversion.exact_cover(@residual_cm).ceil_div(10_000)
-    and paddock.last_grazed == @last_grazed
+    and paddock.rest_began == @last_grazed
     and paddock.grown == 0
     and paddock.eaten == 0
 }
@@ -111,7 +111,7 @@ fn read_paddocks(text: Str, conversion: Conversion, first_day: Date) -> List<Pad
 
   // `project` requires this.
   claim if succeeds {
-    every paddock in result { paddock.last_grazed is not some(left) or left <= first_day }
+    every paddock in result { paddock.rest_began is not some(left) or left <= first_day }
   }
 
   var paddocks = List<Paddock>(), keys = Set<Text>()

@@ -10,7 +10,7 @@ pub type Paddock {
   pub readonly grown: Mass,
   pub readonly eaten: Mass,
   pub readonly grass: Mass,
-  pub readonly last_grazed: Date?,  // When the herd last left, if it ever has.
+  pub readonly rest_began: Date?,  // None if it has never needed a rest.
 }
   // **Balance.** Starting grass plus growth, less what's eaten, equals what remains.
   claim @starting + @grown - @eaten == @grass
@@ -26,14 +26,23 @@ pub fn Paddock.new(
   residual_cover: Figure,
   last_grazed: Date? = none,
 ) -> Paddock {
-  claim result.name == name and result.area_ha == area_ha and result.last_grazed == last_grazed
+  claim result.name == name and result.area_ha == area_ha and result.rest_began == last_grazed
   claim result.starting == area_ha.units * cover.units
   claim result.residual == area_ha.units * residual_cover.units
   claim result.grown == 0 and result.eaten == 0
 
   grass = weigh(area_ha, cover)
   residual = weigh(area_ha, residual_cover)
-  Paddock { name, area_ha, residual, starting: grass, grown: 0, eaten: 0, grass, last_grazed }
+  Paddock {
+    name,
+    area_ha,
+    residual,
+    starting: grass,
+    grown: 0,
+    eaten: 0,
+    grass,
+    rest_began: last_grazed,
+  }
 }
 
 // Returns what there is to eat: all the grass above the residual.
@@ -53,7 +62,7 @@ pub spec fn Paddock.is_same_field(self, other: Paddock) -> Bool {
 
 pub fn Paddock.grow(edit self, kg_per_ha: Figure) {
   claim @grown == old @grown + @area_ha.units * kg_per_ha.units
-  claim @eaten == old @eaten and @last_grazed == old @last_grazed and @is_same_field(old self)
+  claim @eaten == old @eaten and @rest_began == old @rest_began and @is_same_field(old self)
 
   growth = weigh(@area_ha, kg_per_ha)
   @grown += growth
@@ -64,7 +73,7 @@ pub fn Paddock.grow(edit self, kg_per_ha: Figure) {
 pub fn Paddock.graze(edit self, wanted: Mass) -> Mass {
   claim result == min(wanted, (old self).feed())
   claim @eaten == old @eaten + result
-  claim @grown == old @grown and @last_grazed == old @last_grazed and @is_same_field(old self)
+  claim @grown == old @grown and @rest_began == old @rest_began and @is_same_field(old self)
 
   meal = min(wanted, @feed())
   @eaten += meal
@@ -73,14 +82,14 @@ pub fn Paddock.graze(edit self, wanted: Mass) -> Mass {
 }
 
 pub fn Paddock.start_rest(edit self, today: Date) {
-  claim @last_grazed == today
+  claim @rest_began == today
   claim @grown == old @grown and @eaten == old @eaten and @is_same_field(old self)
 
-  @last_grazed = today
+  @rest_began = today
 }
 
 // The day that the herd leaves and the day that it returns aren't days of rest.
 pub fn Paddock.is_rested(self, today: Date, rest_days: Int) -> Bool {
-  left = @last_grazed else return true
+  left = @rest_began else return true
   time.days_between(left, today) > rest_days
 }

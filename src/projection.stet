@@ -64,7 +64,7 @@ pub type Projection {
 
   claim every move in @moves {
     move.to < @paddocks.size
-      and (@farm.paddocks[move.to].last_grazed is not some(left)
+      and (@farm.paddocks[move.to].rest_began is not some(left)
         or is_long_enough(@farm, left, move.date))
   }
 
@@ -80,7 +80,7 @@ pub type Projection {
   }
 
   claim every at, paddock in @paddocks {
-    if @farm.paddocks[at].last_grazed is some(left) { was_left_since(paddock, left) }
+    if @farm.paddocks[at].rest_began is some(left) { was_left_since(paddock, left) }
   }
 
   claim every paddock in @paddocks { not is_left_after(paddock, @today) }
@@ -94,11 +94,11 @@ spec fn position_after(farm: Farm, moves: [Move]) -> Size? {
 }
 
 spec fn was_left_since(paddock: Paddock, date: Date) -> Bool {
-  paddock.last_grazed is some(left) and time.days_between(date, left) >= 0
+  paddock.rest_began is some(left) and time.days_between(date, left) >= 0
 }
 
 fn is_left_after(paddock: Paddock, date: Date) -> Bool {
-  paddock.last_grazed is some(left) and time.days_between(date, left) > 0
+  paddock.rest_began is some(left) and time.days_between(date, left) > 0
 }
 
 pub spec fn total_eaten(paddocks: [Paddock]) -> Int { paddocks.sum(paddock => paddock.eaten) }

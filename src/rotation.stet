@@ -5,7 +5,7 @@ import ./paddock { Paddock }
 
 pub spec fn is_eligible(paddock: Paddock, today: Date, rest_days: Int) -> Bool {
   paddock.grass > paddock.residual
-    and (paddock.last_grazed is not some(left) or time.days_between(left, today) > rest_days)
+    and (paddock.rest_began is not some(left) or time.days_between(left, today) > rest_days)
 }
 
 fn on_offer(paddock: Paddock, today: Date, rest_days: Int) -> Mass {
