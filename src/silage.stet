@@ -1,6 +1,6 @@
 // The silage store. Only this module can change what's in it.
 import time { Date }
-import ./amounts { Mass }
+import ./amounts { Mass, kilogram }
 
 pub type Percent = Int where 0 <= it <= 100
 pub type WaitDays = Int where 0 <= it <= 365
@@ -8,31 +8,83 @@ pub type WaitDays = Int where 0 <= it <= 365
 // What's in store and ready on the first morning, and what happens to each cut.
 pub data Silage { starting: Mass, loss_percent: Percent, wait_days: WaitDays }
 
+// `amount` is all that came off the paddock, including what's lost.
+pub data Cut { date: Date, paddock: Size, amount: Mass, lost: Mass }
+
 // The silage that the herd was fed on one day.
 pub data Meal { date: Date, amount: Mass }
 
 pub type Store {
   pub readonly silage: Silage,
   pub readonly today: Date,
+  pub readonly cuts: List<Cut>,
   pub readonly meals: List<Meal>,
+  ready_cuts: Size,  // Every cut waits as long, so those that are ready are the first of the list.
   ready: Mass,
 }
-  claim @ready == @available()
+  claim @ready_cuts <= @cuts.size
+  claim every at, cut in @cuts { (at < @ready_cuts) == @silage.is_ready(cut, @today) }
+  claim @ready == @silage.starting + total_kept(@cuts[..@ready_cuts]) - total_fed(@meals)
+  claim every cut in @cuts { time.days_between(cut.date, @today) >= 0 }
+  claim every later, cut in @cuts {
+    every earlier in 0..later { time.days_between(@cuts[earlier].date, cut.date) >= 0 }
+  }
 
+  // **Loss.** Each cut loses its share, rounded down to a whole kilogram.
+  claim every cut in @cuts {
+    cut.lost % kilogram == 0
+      and cut.lost <= cut.amount
+      and 0 <= cut.amount * @silage.loss_percent - cut.lost * 100 < kilogram * 100
+  }
+
+// The day of the cut and the first day that it's fed aren't days of waiting.
+spec fn Silage.is_ready(self, cut: Cut, date: Date) -> Bool {
+  time.days_between(cut.date, date) - 1 >= @wait_days
+}
+
+pub spec fn total_cut(cuts: [Cut]) -> Int { cuts.sum(cut => cut.amount) }
+pub spec fn total_lost(cuts: [Cut]) -> Int { cuts.sum(cut => cut.lost) }
+spec fn total_kept(cuts: [Cut]) -> Int { cuts.sum(cut => cut.amount - cut.lost) }
 pub spec fn total_fed(meals: [Meal]) -> Int { meals.sum(meal => meal.amount) }
 
 // All that's ready today, and hasn't been fed yet.
-pub spec fn Store.available(self) -> Int { @silage.starting - total_fed(@meals) }
+pub spec fn Store.available(self) -> Int {
+  @silage.starting
+    + @cuts.sum(cut => if @silage.is_ready(cut, @today) { cut.amount - cut.lost } else { 0 })
+    - total_fed(@meals)
+}
 
 pub fn Store.new(silage: Silage, first_day: Date) -> Store {
-  Store { silage, today: first_day, meals: [], ready: silage.starting }
+  Store { silage, today: first_day, cuts: [], meals: [], ready_cuts: 0, ready: silage.starting }
 }
 
 pub fn Store.start_day(edit self, date: Date) {
   proved require time.days_between(@today, date) >= 0
   claim @today == date and @silage == old @silage and @meals == old @meals
+  claim @cuts == old @cuts
+  claim terminates
 
   @today = date
+  while @cuts.get(@ready_cuts) is some(cut)
+      and time.days_between(cut.date, date) > @silage.wait_days {
+    decreases @cuts.size - @ready_cuts
+
+    @ready += cut.amount - cut.lost
+    @ready_cuts += 1
+  }
+}
+
+// Takes in grass that was cut from this paddock today.
+pub fn Store.add_cut(edit self, paddock: Size, amount: Mass) {
+  claim @cuts.last() is some(cut)
+    and @cuts == old @cuts + [cut]
+    and cut.date == @today
+    and cut.paddock == paddock
+    and cut.amount == amount
+  claim @today == old @today and @silage == old @silage and @meals == old @meals
+
+  lost = amount * @silage.loss_percent / (100 * kilogram) * kilogram
+  @cuts.push(Cut { date: @today, paddock, amount, lost })
 }
 
 // Feeds a herd that wants this much, and returns what it ate.
@@ -40,10 +92,18 @@ pub fn Store.feed(edit self, wanted: Mass) -> Mass {
   claim result == min(wanted, (old self).available())
   claim @meals
     == if result == 0 { old @meals } else { old @meals + [Meal { date: @today, amount: result }] }
-  claim @today == old @today and @silage == old @silage
+  claim @today == old @today and @silage == old @silage and @cuts == old @cuts
 
   amount = min(wanted, @ready)
   if amount > 0 { @meals.push(Meal { date: @today, amount }) }
   @ready -= amount
   amount
+}
+
+// Returns all that's in store, whether or not it's ready.
+pub fn Store.remaining(self) -> Mass {
+  // **Balance.** Starting silage plus what's cut, less what's lost and fed, equals what remains.
+  claim result == @silage.starting + total_cut(@cuts) - total_lost(@cuts) - total_fed(@meals)
+
+  @ready + @cuts[@ready_cuts..].sum(cut => cut.amount - cut.lost)
 }
