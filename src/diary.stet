@@ -5,17 +5,19 @@ import ./paddock { Paddock }
 import ./projection { Farm, Move, Shortfall, total_eaten, total_short }
 import ./rotation
 import ./seasons
-import ./silage { Meal, Store, total_fed }
+import ./silage { Cut, Meal, Store, total_fed }
 
 pub spec data Day {
   date: Date,
   morning: List<Paddock>,  // After the day's growth, and before the herd eats.
-  evening: List<Paddock>,
+  evening: List<Paddock>,  // After it has eaten, and before any cutting.
+  night: List<Paddock>,
   woke_in: Size?,
   store: Store,  // As it was in the morning.
   moves: List<Move>,
   meals: List<Meal>,
   shortfalls: List<Shortfall>,
+  cuts: List<Cut>,
 }
 
 // Where the day's moves leave the herd.
@@ -39,12 +41,17 @@ spec fn has_grown(farm: Farm, date: Date, before: [Paddock], after: [Paddock]) -
     paddock.grown
         == before[at].grown + paddock.area_ha.units * seasons.on(farm.growth, date).value.units
       and paddock.eaten == before[at].eaten
+      and paddock.cut == before[at].cut
       and paddock.rest_began == before[at].rest_began
       and paddock.is_same_field(before[at])
   }
 }
 
 pub spec fn Day.keeps_the_rules(self, farm: Farm) -> Bool {
+  @feeds_the_herd(farm) and is_mown(farm, @date, @slept_in(), @evening, @night, @cuts)
+}
+
+pub spec fn Day.feeds_the_herd(self, farm: Farm) -> Bool {
   @has_no_trespass()
     and @hides_nothing(farm)
     and @has_no_false_alarm(farm)
@@ -61,6 +68,7 @@ pub spec fn Day.has_no_trespass(self) -> Bool {
   @evening.size == @morning.size and every at, paddock in @evening {
     paddock.is_same_field(@morning[at])
       and paddock.grown == @morning[at].grown
+      and paddock.cut == @morning[at].cut
       and paddock.eaten >= @morning[at].eaten
       and (paddock.eaten == @morning[at].eaten or has_been_in(@woke_in, @moves, at))
   }
@@ -101,8 +109,8 @@ spec fn Day.has_no_needless_meal(self, farm: Farm) -> Bool {
   @meals.is_empty() or @is_out_of_grass(farm)
 }
 
-// **No false rest.** A rest begins just when the herd leaves, so a paddock is never closed to a
-// hungry herd for any other reason.
+// **No false rest.** Until the evening, a rest begins just when the herd leaves, so a paddock is
+// never closed to a hungry herd for any reason but that or a cut.
 pub spec fn Day.has_no_false_rest(self) -> Bool {
   @evening.size == @morning.size and every at, paddock in @evening {
     if any move in @moves { move.from is some(from) and from == at } {
@@ -151,9 +159,54 @@ pub spec fn Day.has_no_needless_move(self) -> Bool {
   }
 }
 
+// Whether the paddock has to be cut on this date, unless the herd is in it.
+pub spec fn is_due(farm: Farm, date: Date, paddock: Paddock) -> Bool {
+  farm.cutting is some(cutting)
+    and seasons.on(cutting, date).value is some(cut_at)
+    and paddock.grass >= paddock.area_ha.units * cut_at.units
+    and rotation.is_eligible(paddock, date, seasons.on(farm.rest, date).value)
+}
+
+// Whether the paddock has been cut to its residual and begun a rest, and is otherwise as it was.
+pub spec fn is_cut(date: Date, before: Paddock, after: Paddock) -> Bool {
+  after.grass == after.residual
+    and after.rest_began == date
+    and after.grown == before.grown
+    and after.eaten == before.eaten
+    and after.is_same_field(before)
+}
+
+// **Cutting.** Just the paddocks that are due are cut. Each has one cut, in the order that they're
+// listed, of all that it had above its residual.
+pub spec fn is_mown(
+  farm: Farm,
+  date: Date,
+  herd_in: Size?,
+  before: [Paddock],
+  after: [Paddock],
+  cuts: [Cut],
+) -> Bool {
+  after.size == before.size
+    and (every at, paddock in before {
+      if herd_in != at and is_due(farm, date, paddock) {
+        is_cut(date, paddock, after[at]) and any cut in cuts { cut.paddock == at }
+      } else {
+        after[at] == paddock
+      }
+    })
+    and every later, cut in cuts {
+      cut.date == date
+        and cut.paddock < before.size
+        and herd_in != cut.paddock
+        and is_due(farm, date, before[cut.paddock])
+        and cut.amount == before[cut.paddock].grass - before[cut.paddock].residual
+        and every earlier in 0..later { cuts[earlier].paddock < cut.paddock }
+    }
+}
+
 // The paddocks after these days, which are the first of a projection.
 pub spec fn paddocks_after(farm: Farm, days: [Day]) -> [Paddock] {
-  if days.last() is some(day) { day.evening } else { farm.paddocks }
+  if days.last() is some(day) { day.night } else { farm.paddocks }
 }
 
 pub spec fn herd_after(farm: Farm, days: [Day]) -> Size? {

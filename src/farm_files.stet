@@ -100,6 +100,7 @@ spec fn PaddockRow.describes(self, paddock: Paddock, conversion: Conversion) -> 
     and paddock.rest_began == @last_grazed
     and paddock.grown == 0
     and paddock.eaten == 0
+    and paddock.cut == 0
 }
 
 fn read_paddocks(text: Str, conversion: Conversion, first_day: Date) -> List<Paddock> {

@@ -1,4 +1,4 @@
-// One paddock's grass and rest. Only this module can change the grass, by growing it or grazing it.
+// One paddock's grass and rest. Only this module can grow, graze or cut the grass.
 import time { Date }
 import ./amounts { Figure, Mass, weigh }
 
@@ -9,14 +9,15 @@ pub type Paddock {
   pub readonly starting: Mass,
   pub readonly grown: Mass,
   pub readonly eaten: Mass,
+  pub readonly cut: Mass,
   pub readonly grass: Mass,
   pub readonly rest_began: Date?,  // None if it has never needed a rest.
 }
-  // **Balance.** Starting grass plus growth, less what's eaten, equals what remains.
-  claim @starting + @grown - @eaten == @grass
+  // **Balance.** Starting grass plus growth, less what's eaten and cut, equals what remains.
+  claim @starting + @grown - @eaten - @cut == @grass
 
-  // **Residual.** A paddock may start below its residual, but one that's been grazed never is.
-  claim @eaten == 0 or @grass >= @residual
+  // **Residual.** A paddock may start below its residual, but never is once it's grazed or cut.
+  claim (@eaten == 0 and @cut == 0) or @grass >= @residual
 
 // Both covers are in kg per hectare.
 pub fn Paddock.new(
@@ -29,7 +30,7 @@ pub fn Paddock.new(
   claim result.name == name and result.area_ha == area_ha and result.rest_began == last_grazed
   claim result.starting == area_ha.units * cover.units
   claim result.residual == area_ha.units * residual_cover.units
-  claim result.grown == 0 and result.eaten == 0
+  claim result.grown == 0 and result.eaten == 0 and result.cut == 0
 
   grass = weigh(area_ha, cover)
   residual = weigh(area_ha, residual_cover)
@@ -40,6 +41,7 @@ pub fn Paddock.new(
     starting: grass,
     grown: 0,
     eaten: 0,
+    cut: 0,
     grass,
     rest_began: last_grazed,
   }
@@ -52,7 +54,7 @@ pub fn Paddock.feed(self) -> Mass {
   max(@grass - @residual, 0)
 }
 
-// Whether this is the same field as `other`, whatever has grown or been eaten since.
+// Whether this is the same field as `other`, whatever has grown or been taken since.
 pub spec fn Paddock.is_same_field(self, other: Paddock) -> Bool {
   @name == other.name
     and @area_ha == other.area_ha
@@ -62,7 +64,8 @@ pub spec fn Paddock.is_same_field(self, other: Paddock) -> Bool {
 
 pub fn Paddock.grow(edit self, kg_per_ha: Figure) {
   claim @grown == old @grown + @area_ha.units * kg_per_ha.units
-  claim @eaten == old @eaten and @rest_began == old @rest_began and @is_same_field(old self)
+  claim @eaten == old @eaten and @cut == old @cut
+  claim @rest_began == old @rest_began and @is_same_field(old self)
 
   growth = weigh(@area_ha, kg_per_ha)
   @grown += growth
@@ -72,7 +75,7 @@ pub fn Paddock.grow(edit self, kg_per_ha: Figure) {
 // Feeds a herd that wants this much, and returns what it ate.
 pub fn Paddock.graze(edit self, wanted: Mass) -> Mass {
   claim result == min(wanted, (old self).feed())
-  claim @eaten == old @eaten + result
+  claim @eaten == old @eaten + result and @cut == old @cut
   claim @grown == old @grown and @rest_began == old @rest_began and @is_same_field(old self)
 
   meal = min(wanted, @feed())
@@ -83,12 +86,26 @@ pub fn Paddock.graze(edit self, wanted: Mass) -> Mass {
 
 pub fn Paddock.start_rest(edit self, today: Date) {
   claim @rest_began == today
-  claim @grown == old @grown and @eaten == old @eaten and @is_same_field(old self)
+  claim @grown == old @grown and @eaten == old @eaten and @cut == old @cut
+  claim @is_same_field(old self)
 
   @rest_began = today
 }
 
-// The day that the herd leaves and the day that it returns aren't days of rest.
+// Cuts all the grass above the residual, which begins a rest, and returns how much that was.
+pub fn Paddock.mow(edit self, today: Date) -> Mass {
+  claim result == (old self).feed()
+  claim @cut == old @cut + result and @rest_began == today
+  claim @grown == old @grown and @eaten == old @eaten and @is_same_field(old self)
+
+  crop = @feed()
+  @cut += crop
+  @grass -= crop
+  @start_rest(today)
+  crop
+}
+
+// The day that a rest begins and the day of return aren't days of rest.
 pub fn Paddock.is_rested(self, today: Date, rest_days: Int) -> Bool {
   left = @rest_began else return true
   time.days_between(left, today) > rest_days

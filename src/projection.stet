@@ -18,7 +18,8 @@ pub data Farm {
   rest: Seasons<RestDays>,
   herd_in: Size? = none,  // If it's in no paddock, the first move brings it in.
   silage: Silage? = none,
-} where herd_in is not some(at) or at < paddocks.size
+  cutting: Seasons<Figure?>? = none,  // The cover to cut at, in the seasons that have one.
+} where (herd_in is not some(at) or at < paddocks.size) and (cutting is none or silage is not none)
 
 // Finds a paddock by its name, or by one that reads the same.
 pub fn Farm.find(self, name: Str) -> Size? {
@@ -68,11 +69,38 @@ pub type Projection {
         or is_long_enough(@farm, left, move.date))
   }
 
+  // A cut begins a rest too, and the mower waits for a rest to end just as the herd does.
+  claim every cut in @store.cuts {
+    every move in @moves {
+      (if move.to == cut.paddock and time.days_between(cut.date, move.date) >= 0 {
+        is_long_enough(@farm, cut.date, move.date)
+      })
+        and if move.from == cut.paddock and time.days_between(move.date, cut.date) >= 0 {
+          is_long_enough(@farm, move.date, cut.date)
+        }
+    }
+  }
+
+  claim every later, cut in @store.cuts {
+    every earlier in 0..later {
+      if @store.cuts[earlier].paddock == cut.paddock {
+        is_long_enough(@farm, @store.cuts[earlier].date, cut.date)
+      }
+    }
+  }
+
+  claim every cut in @store.cuts {
+    cut.paddock < @paddocks.size
+      and (@farm.paddocks[cut.paddock].rest_began is not some(left)
+        or is_long_enough(@farm, left, cut.date))
+  }
+
   // The moves are the herd's whole route, in order: each starts where the one before it ended.
   claim every at, move in @moves { move.from == position_after(@farm, @moves[..at]) }
   claim @herd_in == position_after(@farm, @moves)
 
-  // A paddock remembers the latest of the times that it was left.
+  // A paddock remembers the latest of the times that it was left or cut.
+  claim every cut in @store.cuts { was_left_since(@paddocks[cut.paddock], cut.date) }
   claim every move in @moves {
     if move.from is some(from) {
       from < @paddocks.size and was_left_since(@paddocks[from], move.date)
@@ -84,6 +112,14 @@ pub type Projection {
   }
 
   claim every paddock in @paddocks { not is_left_after(paddock, @today) }
+
+  // The herd and the mower are never in one paddock on the same day.
+  claim every cut in @store.cuts {
+    @herd_in != cut.paddock or time.days_between(cut.date, @today) > 0
+  }
+  claim every move in @moves {
+    @herd_in == move.to or was_left_since(@paddocks[move.to], move.date)
+  }
 
 spec fn is_long_enough(farm: Farm, left: Date, returned: Date) -> Bool {
   time.days_between(left, returned) - 1 >= seasons.on(farm.rest, returned).value
@@ -121,8 +157,7 @@ spec fn Projection.has_run_out(self) -> Bool {
   @herd_in is not some(at) or @paddocks[at].grass <= @paddocks[at].residual
 }
 
-// Whether the diary runs without a gap from the farm to these paddocks, moves, meals and
-// shortfalls.
+// Whether the diary runs without a gap from the farm to the projection as it stands.
 spec fn Projection.matches_diary(self) -> Bool {
   (every at, day in @days {
     day.follows(
@@ -131,26 +166,30 @@ spec fn Projection.matches_diary(self) -> Bool {
       diary.herd_after(@farm, @days[..at]),
     )
       and day.store.silage == @store.silage
+      and day.store.cuts == @days[..at].flat_map(earlier => earlier.cuts)
       and day.store.meals == @days[..at].flat_map(earlier => earlier.meals)
   })
     and @paddocks == diary.paddocks_after(@farm, @days)
     and @herd_in == diary.herd_after(@farm, @days)
     and @moves == @days.flat_map(day => day.moves)
+    and @store.cuts == @days.flat_map(day => day.cuts)
     and @store.meals == @days.flat_map(day => day.meals)
     and @shortfalls == @days.flat_map(day => day.shortfalls)
 }
 
-// The day so far, given how the projection stood this morning.
+// The day so far, before any cutting, given how the projection stood this morning.
 spec fn Projection.day_since(self, morning: Projection) -> Day {
   Day {
     date: @today,
     morning: morning.paddocks,
     evening: @paddocks,
+    night: @paddocks,
     woke_in: morning.herd_in,
     store: morning.store,
     moves: @moves[min(morning.moves.size, @moves.size)..],
     meals: @store.meals[min(morning.store.meals.size, @store.meals.size)..],
     shortfalls: @shortfalls[min(morning.shortfalls.size, @shortfalls.size)..],
+    cuts: [],
   }
 }
 
@@ -178,12 +217,12 @@ fn Projection.graze(edit self, wanted: Mass) -> Mass {
 // The herd moves on whenever it's hungry and its paddock is bare, so it may move several times.
 // It only gets silage once there's nowhere left to go.
 fn Projection.feed_herd(edit self) {
-  claim @day_since(old self).keeps_the_rules(@farm)
+  claim @day_since(old self).feeds_the_herd(@farm)
   claim @moves == old @moves + @day_since(old self).moves
   claim @store.meals == old @store.meals + @day_since(old self).meals
   claim @shortfalls == old @shortfalls + @day_since(old self).shortfalls
   claim @herd_in == @day_since(old self).slept_in()
-  claim @today == old @today and @farm == old @farm
+  claim @today == old @today and @farm == old @farm and @store.cuts == old @store.cuts
   claim terminates
 
   var hunger = @graze(@farm.daily_need)
@@ -216,6 +255,30 @@ fn Projection.feed_herd(edit self) {
 
   hunger -= @store.feed(hunger)
   if hunger > 0 { @shortfalls.push(Shortfall { date: @today, amount: hunger }) }
+}
+
+fn Projection.cut_surplus(edit self) {
+  claim @store.cuts == old @store.cuts + @store.cuts[(old @store.cuts).size..]
+  claim diary.is_mown(
+    @farm,
+    @today,
+    @herd_in,
+    old @paddocks,
+    @paddocks,
+    @store.cuts[(old @store.cuts).size..],
+  )
+  claim total_eaten(@paddocks) == total_eaten(old @paddocks)
+  claim @today == old @today and @farm == old @farm and @herd_in == old @herd_in
+  claim @moves == old @moves and @shortfalls == old @shortfalls and @store.meals == old @store.meals
+
+  cutting = @farm.cutting else return
+  cut_at = seasons.on(cutting, @today).value else return
+  rest_days = @rest_days()
+  for at in 0..@paddocks.size {
+    if @herd_in != at and rotation.is_worth_cutting(@paddocks[at], @today, rest_days, cut_at) {
+      @store.add_cut(at, @paddocks[at].mow(@today))
+    }
+  }
 }
 
 fn Projection.start_day(edit self, date: Date) {
@@ -251,7 +314,10 @@ fn Projection.run_day(edit self, date: Date) {
   @start_day(date)
   spec morning = self
   @feed_herd()
-  @days = proof_only(@days + [@day_since(morning)])
+  spec fed = @day_since(morning)
+  @cut_surplus()
+  spec cuts = @store.cuts[morning.store.cuts.size..]
+  @days = proof_only(@days + [Day { ..fed, night: @paddocks, cuts }])
 }
 
 // Projects the days from `first` to `last`, including both.

@@ -102,3 +102,48 @@ test "a herd in no paddock is fed silage until one is rested" {
   expect projection.store.meals == [meal(2, 100), meal(3, 100)]
   expect projection.route() == [(4, 0)] and projection.shortfalls.is_empty()
 }
+
+// Nothing is lost, and a cut can be fed the next day.
+fn Farm.cut_at(self, cover: Figure) -> Farm {
+  Farm { ..@with_silage(0), cutting: [from_march<Figure?>(1, cover)] }
+}
+
+// Lists each cut's day of the month, and its paddock.
+fn Projection.mower_route(self) -> List<(Int, Int)> {
+  @store.cuts.map(cut => (Int(cut.date.day), Int(cut.paddock)))
+}
+
+test "the herd chooses first, and then every other paddock that's tall enough is cut" {
+  farm = farm_of([field(1500), field(1499.9999), field(2000), field(1600)]).cut_at(3000)
+  projection = project(farm, march(1), march(1))
+  expect projection.route() == [(1, 2)] and projection.mower_route() == [(1, 0), (1, 3)]
+  expect projection.paddocks.map(paddock => paddock.cut / kilogram) == [1500, 0, 0, 1600]
+}
+
+test "a paddock with nothing above its residual isn't cut, however low the cover to cut at" {
+  farm = Farm { ..farm_of([field(0), Paddock("Low", 1, 1000, 1500)]), daily_need: 0 }.cut_at(0)
+  projection = project(farm, march(1), march(1))
+  expect projection.store.cuts.is_empty() and projection.paddocks == farm.paddocks
+}
+
+test "the mower waits for a rest to end, after the herd or after itself" {
+  paddocks: List<Paddock> = [field(5000), field(10, last_grazed: march(1))]
+  projection = project(farm_of(paddocks, growth: 10, rest: 2).cut_at(0), march(1), march(10))
+  expect projection.mower_route() == [(4, 1), (7, 1), (10, 1)]
+}
+
+test "the herd waits for a cut paddock to rest, and is fed its silage meanwhile" {
+  farm = Farm { ..farm_of([field(90), field(990)], growth: 10, rest: 2), herd_in: 0 }.cut_at(2500)
+  projection = project(farm, march(1), march(4))
+  expect projection.mower_route() == [(1, 1)] and projection.route() == [(4, 1)]
+  expect projection.store.meals == [meal(2, 90), meal(3, 90), meal(4, 60)]
+}
+
+test "nothing is cut in a season that has no cover to cut at" {
+  farm = Farm {
+    ..farm_of([field(5000), field(4000)]).with_silage(0),
+    cutting: [from_march<Figure?>(1, none), from_march<Figure?>(5, 3000)],
+  }
+
+  expect project(farm, march(1), march(9)).mower_route() == [(5, 1)]
+}

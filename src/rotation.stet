@@ -1,6 +1,6 @@
-// Decides where the herd goes next. A paddock is known by its position in the farm's list.
+// Decides where the herd and the mower go. A paddock is known by its position in the farm's list.
 import time { Date }
-import ./amounts { Mass }
+import ./amounts { Figure, Mass, weigh }
 import ./paddock { Paddock }
 
 pub spec fn is_eligible(paddock: Paddock, today: Date, rest_days: Int) -> Bool {
@@ -31,4 +31,10 @@ pub fn best_paddock(paddocks: [Paddock], today: Date, rest_days: Int) -> Size? {
 
   best = try paddocks.find_max_by(paddock => on_offer(paddock, today, rest_days))
   if on_offer(paddocks[best], today, rest_days) > 0 { best } else { none }
+}
+
+// Whether the mower should cut this paddock, if the herd isn't in it. `cut_at` is in kg per
+// hectare.
+pub fn is_worth_cutting(paddock: Paddock, today: Date, rest_days: Int, cut_at: Figure) -> Bool {
+  paddock.grass >= weigh(paddock.area_ha, cut_at) and on_offer(paddock, today, rest_days) > 0
 }
