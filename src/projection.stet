@@ -352,6 +352,8 @@ pub fn project(take farm: Farm, first: Date, last: Date) -> Projection {
     }
   }
 
+  claim silage.are_in_order(result.store.meals)
+
   // The diary has each date once, in order, and every day in it keeps the rules.
   claim result.matches_diary()
   claim result.days.size == time.days_between(first, last) + 1

@@ -4,7 +4,8 @@ import unicode
 import ./amounts { Mass, kilogram }
 import ./names
 import ./paddock { Paddock }
-import ./projection { Projection }
+import ./projection { Farm, Projection }
+import ./silage { Run }
 
 const max_places = 8
 
@@ -32,29 +33,39 @@ spec fn all_fit(projection: Projection, places: Places) -> Bool {
   fits(projection.farm.daily_need, places)
     and (every move in projection.moves { fits(move.feed, places) })
     and (every shortfall in projection.shortfalls { fits(shortfall.amount, places) })
+    and fits(projection.store.silage.starting, places)
+    and (every cut in projection.store.cuts { fits(cut.amount, places) and fits(cut.lost, places) })
     and every paddock in projection.paddocks {
       every amount in balance_of(paddock) { fits(amount, places) }
     }
 }
 
-fn are_enough(projection: Projection, places: Places) -> Bool {
-  claim result == all_fit(projection, places)
+// The report only shows a run's total, which may need fewer places than its meals do.
+spec fn runs_fit(runs: [Run], places: Places) -> Bool {
+  every run in runs { fits(run.amount, places) }
+}
+
+fn are_enough(projection: Projection, runs: [Run], places: Places) -> Bool {
+  claim result == (all_fit(projection, places) and runs_fit(runs, places))
 
   step = last_digit(places)
   projection.farm.daily_need % step == 0
     and projection.paddocks.all(paddock => balance_of(paddock).all(amount => amount % step == 0))
     and projection.moves.all(move => move.feed % step == 0)
     and projection.shortfalls.all(shortfall => shortfall.amount % step == 0)
+    and projection.store.silage.starting % step == 0
+    and projection.store.cuts.all(cut => cut.amount % step == 0 and cut.lost % step == 0)
+    and runs.all(run => run.amount % step == 0)
 }
 
 // Amounts are never rounded, so that the columns add up and a small shortfall can't show as 0.
 // They all get the same number of places, so that they line up.
-fn places_needed(projection: Projection) -> Places {
-  claim all_fit(projection, result)
-  claim every fewer in 0..result { not all_fit(projection, fewer) }
+fn places_needed(projection: Projection, runs: [Run]) -> Places {
+  claim all_fit(projection, result) and runs_fit(runs, result)
+  claim every fewer in 0..result { not (all_fit(projection, fewer) and runs_fit(runs, fewer)) }
 
   var places: Places = 0
-  while not are_enough(projection, places) { places += 1 }
+  while not are_enough(projection, runs, places) { places += 1 }
   places
 }
 
@@ -88,14 +99,16 @@ fn total_short(projection: Projection) -> Mass {
 fn verdict(projection: Projection, places: Places) -> Text {
   proved require all_fit(projection, places)
 
-  // **Nothing hidden.** The farmer is told that the grass lasts just when there's no shortfall.
-  claim result.starts_with("The grass lasts") == projection.shortfalls.is_empty()
+  // **Nothing hidden.** The farmer is told that the feed lasts just when there's no shortfall.
+  claim projection.shortfalls.is_empty()
+    == (result.starts_with("The grass lasts") or result.starts_with("The feed lasts"))
 
-  first = projection.shortfalls.first() else return "The grass lasts, with no shortfall.\n"
+  feed: Str = if projection.farm.silage is none { "grass" } else { "feed" }
+  first = projection.shortfalls.first() else return "The {feed} lasts, with no shortfall.\n"
   days = projection.shortfalls.size.with_noun("day", "days")
   proof total_fits(projection.shortfalls, shortfall => shortfall.amount, places)
   total = kg(total_short(projection), places)
-  "The grass first runs short on {first.date}. In all, it's {total} kg short over {days}.\n"
+  "The {feed} first runs short on {first.date}. In all, it's {total} kg short over {days}.\n"
 }
 
 fn moves(projection: Projection, places: Places) -> Text {
@@ -130,6 +143,76 @@ fn moves(projection: Projection, places: Places) -> Text {
   unicode.format_table(rows, [:left, :left, :left, :right])
 }
 
+// The calendar repeats every 400 years, which have this many days.
+const days_in_400_years = 146_097
+
+// Returns the first day that a cut can be fed, even if that's past 9999, a Date's last year.
+fn ready_date(cut_on: time.Date, wait_days: silage.WaitDays) -> Text {
+  claim if cut_on.plus_days(wait_days + 1) is some(ready) { result == time.date_text(ready) }
+
+  if cut_on.plus_days(wait_days + 1) is some(ready) { return "{ready}" }
+  earlier = cut_on.plus_days(wait_days + 1 - days_in_400_years) else panic("that's near 9600")
+  "{earlier.year + 400}-{earlier.month.zero_pad(2)}-{earlier.day.zero_pad(2)}"
+}
+
+fn cuts(projection: Projection, places: Places) -> Text {
+  proved require all_fit(projection, places)
+
+  // If there are any cuts, the result is their whole table.
+  claim projection.store.cuts.is_empty() or unicode.format_table returned result
+
+  // The table has a row for each cut, in order.
+  claim before unicode.format_table(cells, _) {
+    cells.size == projection.store.cuts.size + 1 and every at, cut in projection.store.cuts {
+      cells[at + 1] is [date, paddock, ready, amount, lost]
+        and date == time.date_text(cut.date)
+        and paddock == projection.paddocks[cut.paddock].name
+        and (if cut.date.plus_days(projection.store.silage.wait_days + 1) is some(day) {
+          ready == time.date_text(day)
+        })
+        and shows(amount, cut.amount, places)
+        and shows(lost, cut.lost, places)
+    }
+  }
+
+  if projection.store.cuts.is_empty() { return "None.\n" }
+
+  var rows: List<List<Text>> = [["Date", "Paddock", "Ready", "Kg cut", "Kg lost"]]
+  for cut in projection.store.cuts {
+    name = projection.paddocks[cut.paddock].name
+    ready = ready_date(cut.date, projection.store.silage.wait_days)
+    rows.push(["{cut.date}", name, ready, kg(cut.amount, places), kg(cut.lost, places)])
+  }
+
+  unicode.format_table(rows, [:left, :left, :left, :right, :right])
+}
+
+fn silage_fed(runs: [Run], places: Places) -> Text {
+  proved require runs_fit(runs, places)
+
+  // If any was fed, the result is the whole table.
+  claim runs.is_empty() or unicode.format_table returned result
+
+  // The table has a row for each run, in order.
+  claim before unicode.format_table(cells, _) {
+    cells.size == runs.size + 1 and every at, run in runs {
+      cells[at + 1] is [from, to, amount]
+        and from == time.date_text(run.from)
+        and to == time.date_text(run.to)
+        and shows(amount, run.amount, places)
+    }
+  }
+
+  if runs.is_empty() { return "None.\n" }
+
+  var rows: List<List<Text>> = [["From", "To", "Kg fed"]]
+  for run in runs {
+    rows.push(["{run.from}", "{run.to}", kg(run.amount, places)])
+  }
+
+  unicode.format_table(rows, [:left, :left, :right])
+}
+
 fn shortfalls(projection: Projection, places: Places) -> Text {
   proved require all_fit(projection, places)
 
@@ -160,18 +243,20 @@ fn shortfalls(projection: Projection, places: Places) -> Text {
   unicode.format_table(rows, [:left, :right])
 }
 
-fn balance_of(paddock: Paddock) -> [Mass; 5] {
-  [paddock.starting, paddock.grown, paddock.eaten, paddock.grass, paddock.residual]
+fn balance_of(paddock: Paddock) -> [Mass; 6] {
+  [paddock.starting, paddock.grown, paddock.eaten, paddock.cut, paddock.grass, paddock.residual]
 }
 
-fn total_balance(paddocks: [Paddock]) -> [Mass; 5] {
+fn total_balance(paddocks: [Paddock]) -> [Mass; 6] {
   // **Balance.** The totals balance, as each paddock's amounts do.
-  claim result is [starting, grown, eaten, remaining, _] and starting + grown - eaten == remaining
+  claim result is [starting, grown, eaten, cut, remaining, _]
+    and starting + grown - eaten - cut == remaining
 
   [
     paddocks.sum(paddock => paddock.starting),
     paddocks.sum(paddock => paddock.grown),
     paddocks.sum(paddock => paddock.eaten),
+    paddocks.sum(paddock => paddock.cut),
     paddocks.sum(paddock => paddock.grass),
     paddocks.sum(paddock => paddock.residual),
   ]
@@ -185,15 +270,22 @@ fn balance_row(name: Str, amounts: [Mass], places: Places) -> List<Text> {
   row
 }
 
-// Whether the row shows what these paddocks add up to.
-spec fn shows_balance(row: [Text], paddocks: [Paddock], places: Places) -> Bool {
-  row is [_, starting, grown, eaten, remaining, residual]
+// Whether the row shows what these paddocks add up to. It only has their cuts if there's silage.
+spec fn shows_balance(row: [Text], paddocks: [Paddock], farm: Farm, places: Places) -> Bool {
+  row is [_, starting, grown, eaten, .., remaining, residual]
+    and (if farm.silage is none {
+      row.size == 6
+    } else {
+      row.size == 7 and shows(row[4], paddocks.sum(paddock => paddock.cut), places)
+    })
     and shows(starting, paddocks.sum(paddock => paddock.starting), places)
     and shows(grown, paddocks.sum(paddock => paddock.grown), places)
     and shows(eaten, paddocks.sum(paddock => paddock.eaten), places)
     and shows(remaining, paddocks.sum(paddock => paddock.grass), places)
     and shows(residual, paddocks.sum(paddock => paddock.residual), places)
 }
+
+const cut_column = 4
 
 fn balance(projection: Projection, places: Places) -> Text {
   proved require all_fit(projection, places)
@@ -203,13 +295,16 @@ fn balance(projection: Projection, places: Places) -> Text {
   // The table has a row for each paddock, in order, and then their totals.
   claim before unicode.format_table(cells, _) {
     cells.size == projection.paddocks.size + 2
-      and shows_balance(cells[cells.size - 1], projection.paddocks, places)
+      and shows_balance(cells[cells.size - 1], projection.paddocks, projection.farm, places)
       and every at, paddock in projection.paddocks {
-        shows_balance(cells[at + 1], [paddock], places) and cells[at + 1][0] == paddock.name
+        shows_balance(cells[at + 1], [paddock], projection.farm, places)
+          and cells[at + 1][0] == paddock.name
       }
   }
 
-  var rows: List<List<Text>> = [["Paddock", "Starting", "Grown", "Eaten", "Remaining", "Residual"]]
+  var rows: List<List<Text>> = [
+    ["Paddock", "Starting", "Grown", "Eaten", "Cut", "Remaining", "Residual"],
+  ]
   for paddock in projection.paddocks {
     rows.push(balance_row(paddock.name, balance_of(paddock), places))
   }
@@ -217,19 +312,73 @@ fn balance(projection: Projection, places: Places) -> Text {
   proof total_fits(projection.paddocks, paddock => paddock.starting, places)
   proof total_fits(projection.paddocks, paddock => paddock.grown, places)
   proof total_fits(projection.paddocks, paddock => paddock.eaten, places)
+  proof total_fits(projection.paddocks, paddock => paddock.cut, places)
   proof total_fits(projection.paddocks, paddock => paddock.grass, places)
   proof total_fits(projection.paddocks, paddock => paddock.residual, places)
   rows.push(balance_row(names.total, total_balance(projection.paddocks), places))
-  unicode.format_table(rows, [:left, :right, :right, :right, :right, :right])
+  if projection.farm.silage is none {
+    for edit row in rows { _ = row.remove(cut_column) }
+  }
+
+  unicode.format_table(rows, [:left, :right, :right, :right, :right, :right, :right])
+}
+
+fn silage_balance(projection: Projection, places: Places) -> Text {
+  proved require all_fit(projection, places)
+  proved require fits(silage.total_fed(projection.store.meals), places)
+
+  claim unicode.format_table returned result
+
+  // **Balance.** The table's one row shows the store's totals, and what they leave.
+  claim before unicode.format_table(cells, _) {
+    bought = projection.store.silage.starting
+    all_cut = silage.total_cut(projection.store.cuts)
+    all_lost = silage.total_lost(projection.store.cuts)
+    all_fed = silage.total_fed(projection.store.meals)
+    cells is [_, [starting, cut, lost, fed, remaining]]
+      and shows(starting, bought, places)
+      and shows(cut, all_cut, places)
+      and shows(lost, all_lost, places)
+      and shows(fed, all_fed, places)
+      and shows(remaining, bought + all_cut - all_lost - all_fed, places)
+  }
+
+  store = projection.store
+  proof total_fits(store.cuts, cut => cut.amount, places)
+  proof total_fits(store.cuts, cut => cut.lost, places)
+  row: List<Text> = [
+    kg(store.silage.starting, places),
+    kg(store.cuts.sum(cut => cut.amount), places),
+    kg(store.cuts.sum(cut => cut.lost), places),
+    kg(store.meals.sum(meal => meal.amount), places),
+    kg(store.remaining(), places),
+  ]
+  rows: List<List<Text>> = [["Starting", "Cut", "Lost", "Fed", "Remaining"], row]
+  unicode.format_table(rows, [:right, :right, :right, :right, :right])
 }
 
 pub fn write(projection: Projection, first_day: time.Date) -> Text {
-  places = places_needed(projection)
+  proved require silage.are_in_order(projection.store.meals)
+
+  runs = silage.runs_of(projection.store.meals)
+  places = places_needed(projection, runs)
   need = kg(projection.farm.daily_need, places)
-  [
+  has_silage = projection.farm.silage is not none
+  var parts: List<Text> = [
     "From {first_day} to {projection.today}, the herd needs {need} kg a day.\n{verdict(projection, places)}",
     "Moves\n{moves(projection, places)}",
-    "Shortfalls\n{shortfalls(projection, places)}",
-    "Grass, in kg\n{balance(projection, places)}",
-  ].join("\n")
+  ]
+  if has_silage {
+    parts.push("Cuts\n{cuts(projection, places)}")
+    parts.push("Silage fed\n{silage_fed(runs, places)}")
+  }
+
+  parts.push("Shortfalls\n{shortfalls(projection, places)}")
+  parts.push("Grass, in kg\n{balance(projection, places)}")
+  proof total_fits(runs, run => run.amount, places)
+  if has_silage {
+    parts.push("Silage, in kg\n{silage_balance(projection, places)}")
+  }
+
+  parts.join("\n")
 }

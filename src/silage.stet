@@ -107,3 +107,44 @@ pub fn Store.remaining(self) -> Mass {
 
   @ready + @cuts[@ready_cuts..].sum(cut => cut.amount - cut.lost)
 }
+
+// The silage that was fed on an unbroken run of days, including both of these.
+pub data Run { from: Date, to: Date, amount: Mass }
+
+spec fn Run.has(self, date: Date) -> Bool {
+  time.days_between(@from, date) >= 0 and time.days_between(date, @to) >= 0
+}
+
+pub spec fn are_in_order(meals: [Meal]) -> Bool {
+  every later, meal in meals {
+    every earlier in 0..later { time.days_between(meals[earlier].date, meal.date) > 0 }
+  }
+}
+
+// Adds up the meals of each unbroken run of days.
+pub fn runs_of(meals: [Meal]) -> List<Run> {
+  proved require are_in_order(meals)
+  claim result.sum(run => run.amount) == total_fed(meals)
+
+  // A run has a meal for each of its days, and its amount is theirs.
+  claim every run in result {
+    time.days_between(run.from, run.to) >= 0
+      and meals.count(meal => run.has(meal.date)) == time.days_between(run.from, run.to) + 1
+      and meals.sum(meal => if run.has(meal.date) { meal.amount } else { 0 }) == run.amount
+  }
+
+  // The runs are in order, with at least a day between them.
+  claim every at in 1..result.size { time.days_between(result[at - 1].to, result[at].from) > 1 }
+
+  var runs = List<Run>()
+  for meal in meals {
+    if edit runs.last() is some(run) and time.days_between(run.to, meal.date) == 1 {
+      run.to = meal.date
+      run.amount += meal.amount
+    } else {
+      runs.push(Run { from: meal.date, to: meal.date, amount: meal.amount })
+    }
+  }
+
+  runs
+}

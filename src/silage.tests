@@ -35,3 +35,13 @@ test "only whole kilograms are lost" {
     expect store.cuts[0].lost == lost * kilogram
   }
 }
+
+test "one day without silage ends a run" {
+  meals = [1, 2, 3, 5, 7, 8].map(day => Meal { date: may(day), amount: day })
+  expect runs_of([]).is_empty()
+  expect runs_of(meals) == [
+    Run { from: may(1), to: may(3), amount: 6 },
+    Run { from: may(5), to: may(5), amount: 5 },
+    Run { from: may(7), to: may(8), amount: 15 },
+  ]
+}
