@@ -1,4 +1,4 @@
-// Reads a farm from its five CSV files. Every value is checked here, as it comes in.
+// Reads a farm from its CSV files. Every value is checked here, as it comes in.
 import csv
 import time { Date }
 import unicode
@@ -7,8 +7,9 @@ import ./names
 import ./paddock { Paddock }
 import ./projection { Farm, RestDays }
 import ./seasons { MonthDay, Season, Seasons }
+import ./silage { Percent, Silage, WaitDays }
 
-pub type Sheet = paddocks | herd | conversion | growth | rest
+pub type Sheet = paddocks | herd | conversion | growth | rest | silage | cutting
 
 pub fn Sheet.file_name(self) -> Text { "{@name}.csv" }
 
@@ -35,12 +36,16 @@ data HerdRow { count: HeadCount, appetite_kg: Figure }
 data ConversionRow { kg_ha_per_cm: Figure, base_kg_ha: Number }
 data GrowthRow { month: Int, day: Int, growth_kg_ha: Figure }
 data RestRow { month: Int, day: Int, rest_days: RestDays }
+data SilageRow { store_kg: Figure, loss_percent: Percent, wait_days: WaitDays }
+data CuttingRow { month: Int, day: Int, cut_at_kg_ha: Figure? }
 
 PaddockRow is csv.Csv
 HerdRow is csv.Csv
 ConversionRow is csv.Csv
 GrowthRow is csv.Csv
 RestRow is csv.Csv
+SilageRow is csv.Csv
+CuttingRow is csv.Csv
 
 fn refuse(sheet: Sheet, line: Int?, message: Str) -> never {
   fail BadSheet { sheet, line, message }
@@ -210,13 +215,64 @@ fn read_rest(text: Str) -> Seasons<RestDays> {
   read_seasons<RestRow, RestDays>(:rest, text, row => (row.month, row.day, row.rest_days))
 }
 
-// Returns the farm on the morning of `first_day`. `text_of` gives each file's contents.
-pub fn read_farm<E>(first_day: Date, text_of: fn(Sheet) -> Text fails E) -> Farm {
+fn read_silage(text: Str) -> Silage {
+  // A Mass has four more decimal places than a Figure.
+  claim if read_rows<SilageRow>(:silage, text) returns rows {
+    if rows is [(_, row)] {
+      succeeds
+        and result.starting == row.store_kg.units * 10_000
+        and result.loss_percent == row.loss_percent
+        and result.wait_days == row.wait_days
+    } else {
+      fails
+    }
+  }
+
+  rows = read_rows<SilageRow>(:silage, text)
+  if rows.get(1) is some((line, _)) { refuse(:silage, line, "there can only be one row") }
+
+  (_, row) = rows[0]
+  Silage {
+    starting: weigh(1, row.store_kg),
+    loss_percent: row.loss_percent,
+    wait_days: row.wait_days,
+  }
+}
+
+fn read_cutting(text: Str) -> Seasons<Figure?> {
+  // Each row becomes one season, with its own start and value.
+  claim if succeeds and read_rows<CuttingRow>(:cutting, text) returns rows {
+    result.size == rows.size and every at, (_, row) in rows {
+      is_day(result[at].starts, row.month, row.day) and result[at].value == row.cut_at_kg_ha
+    }
+  }
+
+  read_seasons<CuttingRow, Figure?>(:cutting, text, row => (row.month, row.day, row.cut_at_kg_ha))
+}
+
+// Returns the farm on the morning of `first_day`. `text_of` gives each file's contents, and
+// `is_there` says whether the farm has one of the optional files.
+pub fn read_farm<E>(
+  first_day: Date,
+  text_of: fn(Sheet) -> Text fails E,
+  is_there: fn(Sheet) -> Bool fails E,
+) -> Farm {
   conversion = read_conversion(text_of(:conversion))
-  Farm {
+  var farm = Farm {
     paddocks: read_paddocks(text_of(:paddocks), conversion, first_day),
     daily_need: read_daily_need(text_of(:herd)),
     growth: read_growth(text_of(:growth)),
     rest: read_rest(text_of(:rest)),
   }
+
+  if is_there(:silage) { farm.silage = read_silage(text_of(:silage)) }
+  if is_there(:cutting) {
+    if farm.silage is none {
+      refuse(:cutting, none, "there's no silage.csv to store the cuts")
+    }
+
+    farm.cutting = read_cutting(text_of(:cutting))
+  }
+
+  farm
 }

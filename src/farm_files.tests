@@ -8,6 +8,8 @@ table header(sheet: Sheet) -> Str {
   :conversion => "kg_ha_per_cm,base_kg_ha\n"
   :growth     => "month,day,growth_kg_ha\n"
   :rest       => "month,day,rest_days\n"
+  :silage     => "store_kg,loss_percent,wait_days\n"
+  :cutting    => "month,day,cut_at_kg_ha\n"
 }
 
 table good_rows(sheet: Sheet) -> Str {
@@ -16,13 +18,19 @@ table good_rows(sheet: Sheet) -> Str {
   :conversion => "250,-500\n"
   :growth     => "10,1,12.5\n3,15,60\n"
   :rest       => "1,1,21\n"
+  :silage     => "1200.5,15,42\n"
+  :cutting    => "9,1,\n5,10,3000.25\n"
 }
 
 fn good_text(sheet: Sheet) -> Text { "{header(sheet)}{good_rows(sheet)}" }
 
 // Reads a good farm, but for one file.
 fn read_with(changed: Sheet, text: Str) -> Farm {
-  read_farm(first_day, sheet => if sheet == changed { "{text}" } else { good_text(sheet) })
+  read_farm(
+    first_day,
+    sheet => if sheet == changed { "{text}" } else { good_text(sheet) },
+    _ => true,
+  )
 }
 
 fn fault(sheet: Sheet, rows: Str) -> Text {
@@ -35,7 +43,7 @@ fn fault(sheet: Sheet, rows: Str) -> Text {
 }
 
 test "every column reaches the farm" {
-  expect read_farm(first_day, good_text) == Farm {
+  expect read_farm(first_day, good_text, _ => true) == Farm {
     paddocks: [
       Paddock("Top", 2.5, cover: 2400, residual_cover: 500),
       Paddock("Mill, east", 1, cover: 1800, residual_cover: 750, last_grazed: first_day),
@@ -46,6 +54,11 @@ test "every column reaches the farm" {
       Season { starts: MonthDay { month: 3, day: 15 }, value: 60 },
     ],
     rest: [Season { starts: MonthDay { month: 1, day: 1 }, value: 21 }],
+    silage: Silage { starting: 12_005 * kilogram / 10, loss_percent: 15, wait_days: 42 },
+    cutting: [
+      Season<Figure?> { starts: MonthDay { month: 9, day: 1 }, value: none },
+      Season<Figure?> { starts: MonthDay { month: 5, day: 10 }, value: 3000.25 },
+    ],
   }
 }
 
@@ -74,6 +87,10 @@ test "a misspelled column is refused, even one whose cells may be blank" {
     :paddocks,
     "name,area_ha,cover_kg_ha,residual_cm,last_grazd\nA,1,1,4,\n",
   ) fails BadSheet { message: "there's no column called last_grazed", .. }
+  expect read_with(:cutting, "month,day,cut_at\n1,1,3000\n") fails BadSheet {
+    message: "there's no column called cut_at_kg_ha",
+    ..,
+  }
 }
 
 test "a file with no rows is refused" {
@@ -125,12 +142,25 @@ test "no figure may be negative, or above the limit" {
   expect fault(:herd, "A,1,{bad}") == "2: appetite_kg: {range}"
   expect fault(:conversion, "{bad},0") == "2: kg_ha_per_cm: {range}"
   expect fault(:growth, "1,1,{bad}") == "2: growth_kg_ha: {range}"
+  expect fault(:silage, "{bad},0,0") == "2: store_kg: {range}"
+  expect fault(:cutting, "1,1,{bad}") == "2: cut_at_kg_ha: {range}"
+}
+
+test "a loss and a wait are whole numbers, within their limits" {
+  expect fault(:silage, each("0,0,0", "10000000,100,365")) == "no fault"
+  expect fault(:silage, "0,{each(-1, 101)},0") == "2: loss_percent: must be 0 to 100"
+  expect fault(:silage, "0,0,{each(-1, 366)}") == "2: wait_days: must be 0 to 365"
+  expect fault(:silage, "0,1.5,0") == "2: loss_percent: must be a whole number"
+  expect fault(:silage, "0,0,1.5") == "2: wait_days: must be a whole number"
 }
 
 test "a table can't be ambiguous, or name a day that doesn't exist" {
   expect fault(:conversion, "250,0\n200,0") == "3: there can only be one conversion"
   expect fault(:growth, "3,1,5\n4,1,5\n3,1,6") == "4: another season starts on the same day"
   expect fault(:rest, "4,31,5") == "2: there's no day 31 in month 4"
+  expect fault(:silage, "0,0,0\n0,0,0") == "3: there can only be one row"
+  expect fault(:cutting, "3,1,\n3,1,6") == "3: another season starts on the same day"
+  expect fault(:cutting, "2,30,") == "2: there's no day 30 in month 2"
 }
 
 // Changes one byte of a good file, or cuts the file off there.

@@ -10,7 +10,8 @@ import ./projection
 import ./report
 
 // Projects grass growth and herd moves day by day, and reports any shortfall of feed. FARM is a
-// folder with paddocks.csv, herd.csv, conversion.csv, growth.csv and rest.csv.
+// folder with paddocks.csv, herd.csv, conversion.csv, growth.csv and rest.csv. For silage, add
+// silage.csv, and cutting.csv to cut it from the paddocks.
 data Options {
   farm: cli.File,
   from: time.Date,  // the first day, as YYYY-MM-DD
@@ -27,7 +28,12 @@ const lost_output: u8 = 3
 
 fn read_farm(options: Options) -> projection.Farm {
   folder = options.farm.path()
-  farm_files.read_farm(options.from, sheet => io.read_text("{folder}/{sheet.file_name()}"))
+  farm_files.read_farm(
+    options.from,
+    sheet => io.read_text("{folder}/{sheet.file_name()}"),
+    // A broken link exists, so it's refused. Reading it would only say that it's missing.
+    sheet => io.exists("{folder}/{sheet.file_name()}"),
+  )
 }
 
 // Prints the message on standard error, with any control characters escaped, and returns the code.

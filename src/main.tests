@@ -57,7 +57,10 @@ test "the report on any farm is the model's, and it balances" (world: World) wit
   (first, last) = (world.date(0), world.date(day_count - 1))
   start_in = world.first_field().map(at => "--start-in {model.name_of(at)}") else ""
   scenarios.run(main, autostart: false, () => {
-    for sheet in farm_files.Sheet.all { write_file("farm/{sheet.name}.csv", world.file(sheet)) }
+    for sheet in farm_files.Sheet.all {
+      if world.has(sheet) { write_file("farm/{sheet.name}.csv", world.file(sheet)) }
+    }
+
     output = run_command("farm --from {first} --to {last} {start_in}")
     if world.expected() is some(outcome) {
       expect output.exit_code == 0 and output.stderr == ""
@@ -125,6 +128,26 @@ test "a file that isn't UTF-8 is refused" with scenarios {
   with_farm(() => {
     write_file("farm/herd.csv", concat(["name,count,appetite_kg\nG", [0xe9], "nisses,5,16\n"]))
     expect run_command(three_days) == refusal("farm/herd.csv: it isn't UTF-8 text")
+  })
+}
+
+test "cutting.csv is refused without silage.csv" with scenarios {
+  with_farm(() => {
+    write_file("farm/cutting.csv", each("month,day,cut_at_kg_ha\n1,1,3000\n", ""))
+    expect run_command(three_days)
+      == refusal("cutting.csv: there's no silage.csv to store the cuts")
+  })
+}
+
+test "an optional file that's faulty isn't treated as absent" with scenarios {
+  (name, column) = each(("silage.csv", "store_kg"), ("cutting.csv", "month"))
+  with_farm(() => {
+    write_file("farm/silage.csv", "store_kg,loss_percent,wait_days\n0,0,0\n")
+    write_file("farm/{name}", "")
+    expect run_command(three_days) == refusal("{name}: there's no column called {column}")
+
+    write_file("farm/{name}", concat([[0xe9]]))
+    expect run_command(three_days) == refusal("farm/{name}: it isn't UTF-8 text")
   })
 }
 

@@ -203,6 +203,8 @@ fn World.herd_lines(self) -> Text {
   @herd.map(group => "{@scaled(group.count)},{@cell(@kg(group.appetite))}\n").join("")
 }
 
+pub fn World.has(self, sheet: Sheet) -> Bool { sheet is not :silage | :cutting }
+
 pub fn World.file(self, sheet: Sheet) -> Text {
   match sheet {
     :paddocks => "name,area_ha,cover_kg_ha,residual_cm,last_grazed\n" + @paddock_lines()
@@ -210,11 +212,12 @@ pub fn World.file(self, sheet: Sheet) -> Text {
     :conversion => "kg_ha_per_cm,base_kg_ha\n{@cell(@per_cm())},{@cell(@base())}\n"
     :growth => "month,day,growth_kg_ha\n" + season_lines(@growth, rate => @cell(@kg(rate)))
     :rest => "month,day,rest_days\n" + season_lines(@rest, days => "{days.whole}")
+    :silage | :cutting => panic("the farm has no silage")
   }
 }
 
 fn World.actual(self) -> Outcome {
-  var farm = farm_files.read_farm(@date(0), sheet => @file(sheet))
+  var farm = farm_files.read_farm(@date(0), sheet => @file(sheet), sheet => @has(sheet))
   farm.herd_in = @first_field().map(at => Size(at))
   projection = project(farm, @date(0), @date(day_count - 1))
   Outcome {

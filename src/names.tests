@@ -29,13 +29,18 @@ type Names = List<Name> where 1 <= it.size <= 3
 // Each paddock starts with 7,777 kg, and the herd moves into the first.
 fn farm_with(names: Names) -> Farm {
   rows = names.map(name => "\"{name.map(piece => piece.text).join("")}\",1,7777,0,\n")
-  farm_files.read_farm(today, sheet => match sheet {
-    :paddocks => "name,area_ha,cover_kg_ha,residual_cm,last_grazed\n" + rows.join("")
-    :herd => "count,appetite_kg\n1,1\n"
-    :conversion => "kg_ha_per_cm,base_kg_ha\n250,0\n"
-    :growth => "month,day,growth_kg_ha\n1,1,0\n"
-    :rest => "month,day,rest_days\n1,1,0\n"
-  })
+  farm_files.read_farm(
+    today,
+    sheet => match sheet {
+      :paddocks => "name,area_ha,cover_kg_ha,residual_cm,last_grazed\n" + rows.join("")
+      :herd => "count,appetite_kg\n1,1\n"
+      :conversion => "kg_ha_per_cm,base_kg_ha\n250,0\n"
+      :growth => "month,day,growth_kg_ha\n1,1,0\n"
+      :rest => "month,day,rest_days\n1,1,0\n"
+      :silage | :cutting => panic("the farm has no silage")
+    },
+    _ => false,
+  )
 }
 
 // Leaves out what takes no room on a terminal, and makes one gap look like another.

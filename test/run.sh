@@ -27,10 +27,28 @@ code=0
 "$PROGRAM" farm --from 2027-01-01 --to 2027-01-01 > /dev/full 2> err || code=$?
 [ "$code" = 3 ] || { echo "expected exit code 3, but got $code: $(cat err)"; exit 1; }
 
+# An optional file that's a broken link, a link out of the farm or a folder isn't treated as absent.
+expect_refusal() {
+  code=0
+  "$PROGRAM" farm --from 2027-01-01 --to 2027-01-01 > report 2> err || code=$?
+  [ "$code" = 2 ] && [ ! -s report ] || { echo "expected a refusal, but got $code: $(cat err)"; exit 1; }
+  grep -q "^grazing: farm/$1: " err
+}
+
+for name in silage.csv cutting.csv; do
+  for target in nowhere.csv ../nowhere.csv ../squeezed $name; do
+    ln -s $target farm/$name
+    expect_refusal $name
+    rm farm/$name
+  done
+
+  mkdir farm/$name
+  expect_refusal $name
+  rmdir farm/$name
+  printf 'store_kg,loss_percent,wait_days\n0,0,0\n' > farm/silage.csv
+done
+
 # A link that leads out of the farm's folder is refused.
 mv farm/herd.csv herd.csv
 ln -s ../herd.csv farm/herd.csv
-code=0
-"$PROGRAM" farm --from 2027-01-01 --to 2027-01-01 > report 2> err || code=$?
-[ "$code" = 2 ] && [ ! -s report ] || { echo "expected a refusal, but got $code: $(cat err)"; exit 1; }
-grep -q '^grazing: farm/herd.csv: ' err
+expect_refusal herd.csv
