@@ -1,5 +1,6 @@
-// Compares a projection of a farm's files with a slow, plain model of SPEC.md and NOTES.md, which
-// shares no code with the program. The numbers are few and small, so that ties are common.
+// Compares a projection of a farm's files with a slow, plain model of SPEC.md, NOTES.md and the
+// rules for silage in README.md, which shares no code with the program. The numbers are few and
+// small, so that ties are common.
 //
 // The model counts a file's figures in ten-thousandths, and a weight in the product of two of them.
 import time { Date }
@@ -13,6 +14,7 @@ type Small = Int where 0 <= it <= 6
 type Area = Int where 1 <= it <= 3
 type Digits = Int where 0 <= it <= 9999
 type Places = Int where 0 <= it <= 4
+type Percent = Int where 0 <= it <= 100
 type Few<T> = List<T> where 1 <= it.size <= 5
 
 data Quantity { whole: Small, fraction: Digits = 0 }
@@ -38,14 +40,18 @@ table Start | month: time.Month | day: time.Day {
   march     | 3                 | 1
 }
 
-data Row { start: Start, value: Quantity }
+data Row<T> { start: Start, value: T }
+
+data Pit { starting: Quantity, loss_percent: Percent, wait_days: Small }
 
 pub data World {
   fields: Few<Field>,
   herd: Few<Group>,
   stick: Stick,
-  growth: Few<Row>,
-  rest: Few<Row>,
+  growth: Few<Row<Quantity>>,
+  rest: Few<Row<Quantity>>,
+  pit: Pit? = none,
+  cutting: Few<Row<Quantity?>>? = none,  // It's only used if there's a pit.
   is_leap_year: Bool,
   starts_in: Small?,
   places: Places,  // How many digits of each fraction are used.
@@ -53,7 +59,21 @@ pub data World {
 }
 
 pub data Step { date: Date, from: Int?, to: Int, feed: i128 }
-pub data Balance { starting: i128, grown: i128, eaten: i128, remaining: i128, residual: i128 }
+
+pub data Balance {
+  starting: i128,
+  grown: i128,
+  eaten: i128,
+  cut: i128,
+  remaining: i128,
+  residual: i128,
+}
+
+pub data Harvest { date: Date, field: Int, ready: Date, amount: i128, lost: i128 }
+pub data Stock { starting: i128, remaining: i128 }
+
+// What's left of one cut, or of the starting store.
+data Batch { ready: Date, left: i128 }
 
 fn Balance.spare(self) -> i128 { @remaining - @residual }
 
@@ -62,6 +82,9 @@ pub data Outcome {
   moves: List<Step> = [],
   shortfalls: List<(Date, i128)> = [],
   balances: List<Balance> = [],
+  cuts: List<Harvest> = [],
+  fed: List<(Date, i128)> = [],
+  stock: Stock? = none,
 }
 
 pub const day_count = 80
@@ -97,7 +120,7 @@ fn World.base(self) -> Int {
 pub fn World.first_field(self) -> Int? { @starts_in.map(n => n % @fields.size) }
 
 // Walks back, round and round a leap year's calendar, until it meets the start of a season.
-fn look_up(rows: [Row], date: Date) -> Quantity {
+fn look_up<T: Plain>(rows: [Row<T>], date: Date) -> T {
   var day = Date.of(2028, date.month, date.day) else panic("a leap year has every day")
   loop {
     for row in rows {
@@ -116,7 +139,22 @@ fn World.opening_balance(self, field: Field) -> Balance? {
 
   starting = i128(@area(field)) * @cover(field)
   residual = i128(@area(field)) * ((exact_cover + one - 1) / one)
-  Balance { starting, grown: 0, eaten: 0, remaining: starting, residual }
+  Balance { starting, grown: 0, eaten: 0, cut: 0, remaining: starting, residual }
+}
+
+fn World.starting_silage(self, pit: Pit) -> i128 { i128(@kg(pit.starting, 100)) * one }
+
+// Takes up to this much from the batches that are ready, and returns what it took.
+fn take_silage(edit batches: List<Batch>, date: Date, wanted: i128) -> i128 {
+  var taken: i128 = 0
+  for edit batch in batches {
+    if batch.ready > date { continue }
+    share = min(batch.left, wanted - taken)
+    batch.left -= share
+    taken += share
+  }
+
+  taken
 }
 
 // Returns none if the farm has to be refused.
@@ -127,6 +165,11 @@ pub fn World.expected(self) -> Outcome? {
 
   // The whole days for which each paddock has stood empty. It's -1 on the day that the herd leaves.
   var rested: List<Int> = @fields.map(field => (field.days_since_grazed else 1000) - 1)
+  var batches = List<Batch>()
+  if @pit is some(pit) {
+    batches.push(Batch { ready: @date(0), left: @starting_silage(pit) })
+  }
+
   for day in 0..day_count {
     date = @date(day)
     for i, field in @fields {
@@ -159,11 +202,38 @@ pub fn World.expected(self) -> Outcome? {
       herd_in = next
     }
 
-    if wanted > 0 { outcome.shortfalls.push((date, wanted)) }
+    fed = take_silage(edit batches, date, wanted)
+    if fed > 0 { outcome.fed.push((date, fed)) }
+    if wanted > fed { outcome.shortfalls.push((date, wanted - fed)) }
+
+    if @pit is some(pit) and @cutting is some(cutting) and look_up(cutting, date) is some(cut_at) {
+      for i, field in @fields {
+        amount = grass[i].spare()
+        if herd_in == i or rested[i] < look_up(@rest, date).whole or amount <= 0 { continue }
+        if grass[i].remaining / @area(field) < @kg(cut_at, 10) { continue }
+
+        grass[i].cut += amount
+        grass[i].remaining = grass[i].residual
+        rested[i] = -1
+        share = amount * pit.loss_percent / 100
+        lost = share - share % kilogram
+        ready = @date(day + pit.wait_days + 1)
+        outcome.cuts.push(Harvest { date, field: i, ready, amount, lost })
+        batches.push(Batch { ready, left: amount - lost })
+      }
+    }
+
     for edit days in rested { days += 1 }
   }
 
   outcome.balances = grass
+  if @pit is some(pit) {
+    outcome.stock = Stock {
+      starting: @starting_silage(pit),
+      remaining: batches.sum(batch => batch.left),
+    }
+  }
+
   outcome
 }
 
@@ -177,7 +247,7 @@ fn World.cell(self, figure: Int) -> Text {
 }
 
 // A table can't repeat a start, so this writes the first row for each, which `look_up` finds.
-fn season_lines(rows: [Row], cell: fn(Quantity) -> Text) -> Text {
+fn season_lines<T: Plain>(rows: [Row<T>], cell: fn(T) -> Text) -> Text {
   var text = "", starts = Set<Start>()
   for row in rows {
     if starts.add(row.start) {
@@ -203,7 +273,23 @@ fn World.herd_lines(self) -> Text {
   @herd.map(group => "{@scaled(group.count)},{@cell(@kg(group.appetite))}\n").join("")
 }
 
-pub fn World.has(self, sheet: Sheet) -> Bool { sheet is not :silage | :cutting }
+fn World.silage_line(self) -> Text {
+  pit = @pit else panic("the farm has no silage.csv")
+  "{@cell(@kg(pit.starting, 100))},{pit.loss_percent},{pit.wait_days}\n"
+}
+
+fn World.cutting_lines(self) -> Text {
+  rows = @cutting else panic("the farm has no cutting.csv")
+  season_lines(rows, cut_at => cut_at.map(cover => @cell(@kg(cover, 10))) else "")
+}
+
+pub fn World.has(self, sheet: Sheet) -> Bool {
+  match sheet {
+    :silage => @pit is not none
+    :cutting => @pit is not none and @cutting is not none
+    else => true
+  }
+}
 
 pub fn World.file(self, sheet: Sheet) -> Text {
   match sheet {
@@ -212,7 +298,8 @@ pub fn World.file(self, sheet: Sheet) -> Text {
     :conversion => "kg_ha_per_cm,base_kg_ha\n{@cell(@per_cm())},{@cell(@base())}\n"
     :growth => "month,day,growth_kg_ha\n" + season_lines(@growth, rate => @cell(@kg(rate)))
     :rest => "month,day,rest_days\n" + season_lines(@rest, days => "{days.whole}")
-    :silage | :cutting => panic("the farm has no silage")
+    :silage => "store_kg,loss_percent,wait_days\n" + @silage_line()
+    :cutting => "month,day,cut_at_kg_ha\n" + @cutting_lines()
   }
 }
 
@@ -220,6 +307,7 @@ fn World.actual(self) -> Outcome {
   var farm = farm_files.read_farm(@date(0), sheet => @file(sheet), sheet => @has(sheet))
   farm.herd_in = @first_field().map(at => Size(at))
   projection = project(farm, @date(0), @date(day_count - 1))
+  store = projection.store
   Outcome {
     need: projection.farm.daily_need,
     moves: projection.moves.map(move => Step {
@@ -233,8 +321,21 @@ fn World.actual(self) -> Outcome {
       starting: paddock.starting,
       grown: paddock.grown,
       eaten: paddock.eaten,
+      cut: paddock.cut,
       remaining: paddock.grass,
       residual: paddock.residual,
+    }),
+    cuts: store.cuts.map(cut => Harvest {
+      date: cut.date,
+      field: cut.paddock,
+      ready: cut.date.plus_days(store.silage.wait_days + 1) else panic("that's near the first day"),
+      amount: cut.amount,
+      lost: cut.lost,
+    }),
+    fed: store.meals.map(meal => (meal.date, i128(meal.amount))),
+    stock: projection.farm.silage.map(silage => Stock {
+      starting: silage.starting,
+      remaining: store.remaining(),
     }),
   }
 }
@@ -259,6 +360,20 @@ test "a projection of a farm's files matches a plain model" (world: World) { wor
 
 test "it matches in round numbers too, where ties are commonest" (world: World) {
   World { ..world, stick: ten_per_cm, places: 0, is_vast: false }.check()
+}
+
+test "it matches on farms that all cut silage" (
+  world: World,
+  pit: Pit,
+  cutting: Few<Row<Quantity?>>,
+  is_round: Bool,
+) {
+  cutter = World { ..world, pit, cutting }
+  if is_round {
+    World { ..cutter, stick: ten_per_cm, places: 0, is_vast: false }.check()
+  } else {
+    cutter.check()
+  }
 }
 
 test "a season that starts on 29 February is still in force the next January" {
