@@ -112,6 +112,7 @@ pub type Projection {
   }
 
   claim every paddock in @paddocks { not is_left_after(paddock, @today) }
+  claim every move in @moves { time.days_between(move.date, @today) >= 0 }
 
   // The herd and the mower are never in one paddock on the same day.
   claim every cut in @store.cuts {
@@ -138,6 +139,8 @@ fn is_left_after(paddock: Paddock, date: Date) -> Bool {
 }
 
 pub spec fn total_eaten(paddocks: [Paddock]) -> Int { paddocks.sum(paddock => paddock.eaten) }
+
+spec fn total_mown(paddocks: [Paddock]) -> Int { paddocks.sum(paddock => paddock.cut) }
 
 pub spec fn total_short(shortfalls: [Shortfall]) -> Int {
   shortfalls.sum(shortfall => shortfall.amount)
@@ -268,6 +271,8 @@ fn Projection.cut_surplus(edit self) {
     @store.cuts[(old @store.cuts).size..],
   )
   claim total_eaten(@paddocks) == total_eaten(old @paddocks)
+  claim total_mown(@paddocks) - total_mown(old @paddocks)
+    == silage.total_cut(@store.cuts) - silage.total_cut(old @store.cuts)
   claim @today == old @today and @farm == old @farm and @herd_in == old @herd_in
   claim @moves == old @moves and @shortfalls == old @shortfalls and @store.meals == old @store.meals
 
@@ -275,6 +280,18 @@ fn Projection.cut_surplus(edit self) {
   cut_at = seasons.on(cutting, @today).value else return
   rest_days = @rest_days()
   for at in 0..@paddocks.size {
+    invariant @store.cuts == old @store.cuts + @store.cuts[(old @store.cuts).size..]
+    invariant @paddocks.size == (old @paddocks).size
+    invariant every later in at..@paddocks.size { @paddocks[later] == (old @paddocks)[later] }
+    invariant diary.is_mown(
+      @farm,
+      @today,
+      @herd_in,
+      (old @paddocks)[..at],
+      @paddocks[..at],
+      @store.cuts[(old @store.cuts).size..],
+    )
+
     if @herd_in != at and rotation.is_worth_cutting(@paddocks[at], @today, rest_days, cut_at) {
       @store.add_cut(at, @paddocks[at].mow(@today))
     }
@@ -304,6 +321,8 @@ fn Projection.run_day(edit self, date: Date) {
   proved require time.days_between(@today, date) >= 0
   proved require @matches_diary()
   claim @matches_diary()
+  claim total_mown(@paddocks) - total_mown(old @paddocks)
+    == silage.total_cut(@store.cuts) - silage.total_cut(old @store.cuts)
   claim @days.last() is some(day)
     and @days == old @days + [day]
     and day.date == date
@@ -354,6 +373,15 @@ pub fn project(take farm: Farm, first: Date, last: Date) -> Projection {
 
   claim silage.are_in_order(result.store.meals)
 
+  // All that's cut from the paddocks reaches the store, and nothing else does.
+  claim total_mown(result.paddocks) - total_mown(result.farm.paddocks)
+    == silage.total_cut(result.store.cuts)
+
+  // The report of a farm with no silage has nothing to leave out.
+  claim if result.farm.silage is none {
+    result.store.cuts.is_empty() and result.store.meals.is_empty()
+  }
+
   // The diary has each date once, in order, and every day in it keeps the rules.
   claim result.matches_diary()
   claim result.days.size == time.days_between(first, last) + 1
@@ -388,6 +416,17 @@ pub fn project(take farm: Farm, first: Date, last: Date) -> Projection {
     invariant every shortfall in projection.shortfalls {
       0 < shortfall.amount <= projection.farm.daily_need
         and 0 <= time.days_between(first, shortfall.date) < days_done
+    }
+
+    invariant every meal in projection.store.meals {
+      time.days_between(first, meal.date) < days_done
+    }
+
+    invariant silage.are_in_order(projection.store.meals)
+    invariant total_mown(projection.paddocks) - total_mown(projection.farm.paddocks)
+      == silage.total_cut(projection.store.cuts)
+    invariant if projection.farm.silage is none {
+      projection.store.cuts.is_empty() and projection.store.meals.is_empty()
     }
 
     invariant projection.days.size == days_done

@@ -262,14 +262,6 @@ fn total_balance(paddocks: [Paddock]) -> [Mass; 6] {
   ]
 }
 
-fn balance_row(name: Str, amounts: [Mass], places: Places) -> List<Text> {
-  proved require every amount in amounts { fits(amount, places) }
-
-  var row: List<Text> = [name]
-  for amount in amounts { row.push(kg(amount, places)) }
-  row
-}
-
 // Whether the row shows what these paddocks add up to. It only has their cuts if there's silage.
 spec fn shows_balance(row: [Text], paddocks: [Paddock], farm: Farm, places: Places) -> Bool {
   row is [_, starting, grown, eaten, .., remaining, residual]
@@ -285,7 +277,24 @@ spec fn shows_balance(row: [Text], paddocks: [Paddock], farm: Farm, places: Plac
     and shows(residual, paddocks.sum(paddock => paddock.residual), places)
 }
 
-const cut_column = 4
+fn balance_row(name: Str, paddocks: [Paddock], farm: Farm, places: Places) -> List<Text> {
+  proved require every paddock in paddocks {
+    every amount in balance_of(paddock) { fits(amount, places) }
+  }
+
+  claim shows_balance(result, paddocks, farm, places) and result[0] == name
+
+  proof total_fits(paddocks, paddock => paddock.starting, places)
+  proof total_fits(paddocks, paddock => paddock.grown, places)
+  proof total_fits(paddocks, paddock => paddock.eaten, places)
+  proof total_fits(paddocks, paddock => paddock.cut, places)
+  proof total_fits(paddocks, paddock => paddock.grass, places)
+  proof total_fits(paddocks, paddock => paddock.residual, places)
+  [starting, grown, eaten, cut, remaining, residual] = total_balance(paddocks)
+  var row: List<Text> = [name, kg(starting, places), kg(grown, places), kg(eaten, places)]
+  if farm.silage is not none { row.push(kg(cut, places)) }
+  row + [kg(remaining, places), kg(residual, places)]
+}
 
 fn balance(projection: Projection, places: Places) -> Text {
   proved require all_fit(projection, places)
@@ -302,24 +311,14 @@ fn balance(projection: Projection, places: Places) -> Text {
       }
   }
 
-  var rows: List<List<Text>> = [
-    ["Paddock", "Starting", "Grown", "Eaten", "Cut", "Remaining", "Residual"],
-  ]
+  var headings: List<Text> = ["Paddock", "Starting", "Grown", "Eaten"]
+  if projection.farm.silage is not none { headings.push("Cut") }
+  var rows: List<List<Text>> = [headings + ["Remaining", "Residual"]]
   for paddock in projection.paddocks {
-    rows.push(balance_row(paddock.name, balance_of(paddock), places))
+    rows.push(balance_row(paddock.name, [paddock], projection.farm, places))
   }
 
-  proof total_fits(projection.paddocks, paddock => paddock.starting, places)
-  proof total_fits(projection.paddocks, paddock => paddock.grown, places)
-  proof total_fits(projection.paddocks, paddock => paddock.eaten, places)
-  proof total_fits(projection.paddocks, paddock => paddock.cut, places)
-  proof total_fits(projection.paddocks, paddock => paddock.grass, places)
-  proof total_fits(projection.paddocks, paddock => paddock.residual, places)
-  rows.push(balance_row(names.total, total_balance(projection.paddocks), places))
-  if projection.farm.silage is none {
-    for edit row in rows { _ = row.remove(cut_column) }
-  }
-
+  rows.push(balance_row(names.total, projection.paddocks, projection.farm, places))
   unicode.format_table(rows, [:left, :right, :right, :right, :right, :right, :right])
 }
 

@@ -111,8 +111,15 @@ pub fn Store.remaining(self) -> Mass {
 // The silage that was fed on an unbroken run of days, including both of these.
 pub data Run { from: Date, to: Date, amount: Mass }
 
-spec fn Run.has(self, date: Date) -> Bool {
-  time.days_between(@from, date) >= 0 and time.days_between(date, @to) >= 0
+spec fn is_between(first: Date, date: Date, last: Date) -> Bool {
+  time.days_between(first, date) >= 0 and time.days_between(date, last) >= 0
+}
+
+// Whether there's a meal for each of these days, and the amount is their total.
+spec fn is_run(from: Date, to: Date, amount: Int, meals: [Meal]) -> Bool {
+  time.days_between(from, to) >= 0
+    and meals.count(meal => is_between(from, meal.date, to)) == time.days_between(from, to) + 1
+    and meals.sum(meal => if is_between(from, meal.date, to) { meal.amount } else { 0 }) == amount
 }
 
 pub spec fn are_in_order(meals: [Meal]) -> Bool {
@@ -121,27 +128,61 @@ pub spec fn are_in_order(meals: [Meal]) -> Bool {
   }
 }
 
+proof fn skips(run: Run, meals: [Meal], next: Meal) {
+  require is_run(run.from, run.to, run.amount, meals) and time.days_between(run.to, next.date) > 0
+  claim is_run(run.from, run.to, run.amount, meals + [next])
+}
+
+proof fn begins(meals: [Meal], next: Meal) {
+  require every meal in meals { time.days_between(meal.date, next.date) > 0 }
+  claim is_run(next.date, next.date, next.amount, meals + [next])
+}
+
+proof fn extends(run: Run, meals: [Meal], next: Meal) {
+  require is_run(run.from, run.to, run.amount, meals) and time.days_between(run.to, next.date) == 1
+  require every meal in meals { time.days_between(meal.date, next.date) > 0 }
+  claim is_run(run.from, next.date, run.amount + next.amount, meals + [next])
+}
+
 // Adds up the meals of each unbroken run of days.
 pub fn runs_of(meals: [Meal]) -> List<Run> {
   proved require are_in_order(meals)
   claim result.sum(run => run.amount) == total_fed(meals)
 
-  // A run has a meal for each of its days, and its amount is theirs.
-  claim every run in result {
-    time.days_between(run.from, run.to) >= 0
-      and meals.count(meal => run.has(meal.date)) == time.days_between(run.from, run.to) + 1
-      and meals.sum(meal => if run.has(meal.date) { meal.amount } else { 0 }) == run.amount
-  }
+  claim every run in result { is_run(run.from, run.to, run.amount, meals) }
 
   // The runs are in order, with at least a day between them.
   claim every at in 1..result.size { time.days_between(result[at - 1].to, result[at].from) > 1 }
 
   var runs = List<Run>()
-  for meal in meals {
+  for done, meal in meals {
+    invariant runs.sum(run => run.amount) == total_fed(meals[..done])
+    invariant if done == 0 {
+      runs.is_empty()
+    } else {
+      runs.last() is some(run) and run.to == meals[done - 1].date
+    }
+
+    invariant every at in 0..runs.size - 1 {
+      time.days_between(runs[at].to, runs[runs.size - 1].from) > 1
+    }
+
+    invariant every at in 1..runs.size { time.days_between(runs[at - 1].to, runs[at].from) > 1 }
+    invariant every run in runs { is_run(run.from, run.to, run.amount, meals[..done]) }
+
+    spec earlier = meals[..done]
+    prove meals[..done + 1] == earlier + [meal]
+    prove every run in runs { time.days_between(run.to, meal.date) > 0 }
+    prove every run in runs { is_run(run.from, run.to, run.amount, earlier + [meal]) } by {
+      skips(run, earlier, meal)
+    }
+
     if edit runs.last() is some(run) and time.days_between(run.to, meal.date) == 1 {
+      proof extends(run, earlier, meal)
       run.to = meal.date
       run.amount += meal.amount
     } else {
+      proof begins(earlier, meal)
       runs.push(Run { from: meal.date, to: meal.date, amount: meal.amount })
     }
   }
