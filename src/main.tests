@@ -139,7 +139,7 @@ test "cutting.csv is refused without silage.csv" with scenarios {
   })
 }
 
-test "an optional file that's faulty isn't treated as absent" with scenarios {
+test "an optional file that's faulty or unreadable isn't treated as absent" with scenarios {
   (name, column) = each(("silage.csv", "store_kg"), ("cutting.csv", "month"))
   with_farm(() => {
     write_file("farm/silage.csv", "store_kg,loss_percent,wait_days\n0,0,0\n")
@@ -148,6 +148,9 @@ test "an optional file that's faulty isn't treated as absent" with scenarios {
 
     write_file("farm/{name}", concat([[0xe9]]))
     expect run_command(three_days) == refusal("farm/{name}: it isn't UTF-8 text")
+
+    scenarios.main_host().edit_disk(disk => { disk.denied = ["farm/{name}"] })
+    expect run_command(three_days) == refusal("farm/{name}: access is denied")
   })
 }
 

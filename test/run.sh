@@ -22,6 +22,18 @@ eaten=365,242,500,000,000,000,000
 expect_line squeezed 'The grass lasts, with no shortfall.'
 expect_line squeezed "Total $standing $eaten $eaten $standing $standing"
 
+# A second paddock is cut every tenth day, and the last cut is ready after the year 9999.
+cp -R farm cutter
+printf 'Hay,%s,%s,1,0000-01-01\n' $most $most >> cutter/paddocks.csv
+printf 'month,day,rest_days\n1,1,9\n' > cutter/rest.csv
+printf 'store_kg,loss_percent,wait_days\n%s,99,365\n' $most > cutter/silage.csv
+printf 'month,day,cut_at_kg_ha\n1,1,%s\n' $most > cutter/cutting.csv
+"$PROGRAM" cutter --from 0000-01-01 --to 9999-12-31 > report
+tail -n 20 report | tr -s ' ' > squeezed
+expect_line squeezed '9999-12-27 Hay 10000-12-27 1,000,000,000,000,000 990,000,000,000,000'
+expect_line squeezed \
+  '10,000,000 365,242,100,000,000,000,000 361,589,679,000,000,000,000 0 3,652,421,000,010,000,000'
+
 # A report that can't be written is an error.
 code=0
 "$PROGRAM" farm --from 2027-01-01 --to 2027-01-01 > /dev/full 2> err || code=$?
