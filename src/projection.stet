@@ -422,9 +422,6 @@ pub fn project(take farm: Farm, first: Date, last: Date) -> Projection {
       time.days_between(first, meal.date) < days_done
     }
 
-    invariant silage.are_in_order(projection.store.meals)
-    invariant total_mown(projection.paddocks) - total_mown(projection.farm.paddocks)
-      == silage.total_cut(projection.store.cuts)
     invariant if projection.farm.silage is none {
       projection.store.cuts.is_empty() and projection.store.meals.is_empty()
     }

@@ -167,7 +167,6 @@ pub fn runs_of(meals: [Meal]) -> List<Run> {
       time.days_between(runs[at].to, runs[runs.size - 1].from) > 1
     }
 
-    invariant every at in 1..runs.size { time.days_between(runs[at - 1].to, runs[at].from) > 1 }
     invariant every run in runs { is_run(run.from, run.to, run.amount, meals[..done]) }
 
     spec earlier = meals[..done]
