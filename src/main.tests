@@ -1,6 +1,6 @@
 // These tests run the real main on a simulated machine.
 import server/scenarios { CommandResult, run_command, start_command, write_file }
-import ./model { World, day_count }
+import ./model { Cutter, World, day_count }
 import ./model_report
 
 const paddock_columns = "name,area_ha,cover_kg_ha,residual_cm,last_grazed\n"
@@ -53,7 +53,7 @@ test "a farm's files become a report" with scenarios {
   })
 }
 
-test "the report on any farm is the model's, and it balances" (world: World) with scenarios {
+fn check_report(world: World) {
   (first, last) = (world.date(0), world.date(day_count - 1))
   start_in = world.first_field().map(at => "--start-in {model.name_of(at)}") else ""
   scenarios.run(main, autostart: false, () => {
@@ -71,6 +71,14 @@ test "the report on any farm is the model's, and it balances" (world: World) wit
       expect output.exit_code == 2 and output.stdout == "" and output.stderr.contains("residual_cm")
     }
   })
+}
+
+test "the report on any farm is the model's, and it balances" (world: World) with scenarios {
+  check_report(world)
+}
+
+test "so is the report on a farm that lives on its own silage" (cutter: Cutter) with scenarios {
+  check_report(cutter.world())
 }
 
 test "the herd can start in a paddock, even one that it couldn't move to" with scenarios {

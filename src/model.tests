@@ -362,6 +362,22 @@ test "it matches in round numbers too, where ties are commonest" (world: World) 
   World { ..world, stick: ten_per_cm, places: 0, is_vast: false }.check()
 }
 
+// A world that's likely to cut grass and then feed it, which few others do: it has a cutting table,
+// nothing in store at first, and a herd in one group.
+pub data Cutter { base: World, pit: Pit, cutting: Few<Row<Quantity?>>, is_round: Bool }
+
+pub fn Cutter.world(self) -> World {
+  pit = Pit { ..@pit, starting: whole(0) }
+  world = World { ..@base, herd: [@base.herd[0]], pit, cutting: @cutting }
+  if @is_round {
+    World { ..world, stick: ten_per_cm, places: 0, is_vast: false }
+  } else {
+    world
+  }
+}
+
+test "it matches on farms that live on their own silage" (cutter: Cutter) { cutter.world().check() }
+
 test "it matches on farms that all cut silage" (
   world: World,
   pit: Pit,
