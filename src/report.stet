@@ -100,8 +100,10 @@ fn verdict(projection: Projection, places: Places) -> Text {
   proved require all_fit(projection, places)
 
   // **Nothing hidden.** The farmer is told that the feed lasts just when there's no shortfall.
-  claim projection.shortfalls.is_empty()
-    == (result.starts_with("The grass lasts") or result.starts_with("The feed lasts"))
+  claim result.starts_with("The grass lasts")
+    == (projection.shortfalls.is_empty() and projection.farm.silage is none)
+  claim result.starts_with("The feed lasts")
+    == (projection.shortfalls.is_empty() and projection.farm.silage is not none)
 
   feed: Str = if projection.farm.silage is none { "grass" } else { "feed" }
   first = projection.shortfalls.first() else return "The {feed} lasts, with no shortfall.\n"

@@ -128,6 +128,7 @@ pub spec fn are_in_order(meals: [Meal]) -> Bool {
   }
 }
 
+// The next meal leaves the earlier runs alone, and either begins a run or extends the last.
 proof fn skips(run: Run, meals: [Meal], next: Meal) {
   require is_run(run.from, run.to, run.amount, meals) and time.days_between(run.to, next.date) > 0
   claim is_run(run.from, run.to, run.amount, meals + [next])
@@ -148,7 +149,6 @@ proof fn extends(run: Run, meals: [Meal], next: Meal) {
 pub fn runs_of(meals: [Meal]) -> List<Run> {
   proved require are_in_order(meals)
   claim result.sum(run => run.amount) == total_fed(meals)
-
   claim every run in result { is_run(run.from, run.to, run.amount, meals) }
 
   // The runs are in order, with at least a day between them.
