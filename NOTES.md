@@ -1,7 +1,7 @@
 # Notes
 
 ## Open questions
-None.
+- Should `--max-stay` move the herd to a paddock that can't feed it for a day? Today it does, as for any move. The grass left behind is then resting, so the herd can go short, or be fed silage, where staying would have fed it.
 
 ## Rules that must always hold
 1. Neither grazing nor cutting takes a paddock below its residual.
@@ -9,15 +9,19 @@ None.
 3. In each paddock, starting grass plus growth, less what's eaten and cut, equals what remains.
 4. No shortfall is hidden: whatever the herd needs each day is either grazed, fed as silage or reported as short, once, under that date.
 5. No shortfall is a false alarm: the herd only goes short when there's no grass that it may eat, and no silage that's ready.
-6. When the herd moves, it goes to the eligible paddock with the most to eat.
+6. When the herd moves, it goes to the eligible paddock with the most to eat. The one that it's in is never eligible.
 7. Each paddock gets each day's growth exactly once.
 8. The herd only grazes in paddocks that it has been in that day.
 9. In the store, starting silage plus what's cut, less what's lost and fed, equals what remains.
 10. No silage is fed before it's ready, or twice.
 11. Silage is only fed when there's no grass that the herd may eat.
+12. The herd never leaves grass above the residual behind before it has had its `--max-stay` days in that paddock. Without the option, it never does.
 
 ## Other rules
 - The herd doesn't move every day. It stays until its paddock is down to the residual, and moves then, partway through the day.
+- With `--max-stay DAYS`, from 1 to 365, it also moves on the morning after its last day, once the grass has grown and before it eats. The day that it arrives is its first, and so is the projection's first day with `--start-in`. Every move starts a new count.
+- Rules 1 and 2 outrank `--max-stay`. If no other paddock is rested and has grass above its residual, the herd stays and grazes on, and moves on the first morning that one does.
+- A day counts toward `--max-stay` whether or not the herd grazes. So even a herd that needs nothing is moved on, if it's in a paddock.
 - A rest is counted in whole empty days, so the day that it begins and the day of return aren't days of rest.
 - A herd with nowhere to go stays where it is, and eats each day's regrowth above the residual. That paddock's rest only begins when the herd leaves it.
 - `--start-in` may name a paddock that isn't rested. The herd grazes there from the first day, and that isn't counted as a return.
