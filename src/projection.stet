@@ -198,11 +198,15 @@ spec fn Projection.day_since(self, morning: Projection) -> Day {
 
 fn Projection.rest_days(self) -> RestDays { seasons.on(@farm.rest, @today).value }
 
+fn Projection.next_paddock(self) -> Size? {
+  rotation.best_paddock(@paddocks, @today, @rest_days(), @herd_in)
+}
+
 // Leaves one paddock, whose rest begins, for another.
 fn Projection.move_herd(edit self, to: Size) {
   // **Best move.** The herd only moves once it has run out, and only to the best paddock.
   proved require @has_run_out()
-  proved require rotation.best_paddock(@paddocks, @today, @rest_days()) == to
+  proved require @next_paddock() == to
 
   if @herd_in is some(from) { @paddocks[from].start_rest(@today) }
   @moves.push(Move { date: @today, from: @herd_in, to, feed: @paddocks[to].feed() })
@@ -251,7 +255,7 @@ fn Projection.feed_herd(edit self) {
 
     decreases hunger
 
-    next = rotation.best_paddock(@paddocks, @today, @rest_days()) else break
+    next = @next_paddock() else break
     @move_herd(next)
     hunger = @graze(hunger)
   }

@@ -12,25 +12,41 @@ fn on_offer(paddock: Paddock, today: Date, rest_days: Int) -> Mass {
   if paddock.is_rested(today, rest_days) { paddock.feed() } else { 0 }
 }
 
-// Returns the rested paddock with the most to eat, or none if no rested paddock has anything.
-pub fn best_paddock(paddocks: [Paddock], today: Date, rest_days: Int) -> Size? {
-  claim (result is none) == every paddock in paddocks { not is_eligible(paddock, today, rest_days) }
+// Returns the rested paddock with the most to eat, or none if no rested paddock has anything. It
+// passes over the one that the herd is in, whose rest hasn't begun yet.
+pub fn best_paddock(
+  paddocks: [Paddock],
+  today: Date,
+  rest_days: Int,
+  herd_in: Size? = none,
+) -> Size? {
+  claim (result is none)
+    == every at, paddock in paddocks { herd_in == at or not is_eligible(paddock, today, rest_days) }
+
   claim if result is some(best) {
-    best < paddocks.size and is_eligible(paddocks[best], today, rest_days)
+    best < paddocks.size and herd_in != best and is_eligible(paddocks[best], today, rest_days)
   }
 
-  // No eligible paddock has more above its residual, and a tie goes to the one that's listed first.
+  // No other that's eligible has more above its residual, and a tie goes to the one listed first.
   claim if result is some(best) {
     every at, other in paddocks {
-      if is_eligible(other, today, rest_days) {
+      if herd_in != at and is_eligible(other, today, rest_days) {
         other.feed() < paddocks[best].feed()
           or (other.feed() == paddocks[best].feed() and best <= at)
       }
     }
   }
 
-  best = try paddocks.find_max_by(paddock => on_offer(paddock, today, rest_days))
-  if on_offer(paddocks[best], today, rest_days) > 0 { best } else { none }
+  var best: Size? = none, most: Mass = 0
+  for at, paddock in paddocks {
+    offer = on_offer(paddock, today, rest_days)
+    if offer > most and herd_in != at {
+      best = at
+      most = offer
+    }
+  }
+
+  best
 }
 
 // Whether the mower should cut this paddock, if the herd isn't in it. `cut_at` is in kg per

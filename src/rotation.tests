@@ -21,3 +21,11 @@ test "a paddock that's resting or bare is passed over" {
   expect best_paddock([resting, bare], march(22), 20) == 0
   expect best_paddock([], march(22), 20) is none
 }
+
+test "the paddock that the herd is in is passed over, however much it has" {
+  lush = Paddock("Lush", 1, cover: 3000, residual_cover: 1500)
+  thin = Paddock("Thin", 1, cover: 1501, residual_cover: 1500)
+  expect best_paddock([lush, thin], march(1), 20, herd_in: 0) == 1
+  expect best_paddock([thin, lush, thin], march(1), 20, herd_in: 1) == 0
+  expect best_paddock([lush], march(1), 20, herd_in: 0) is none
+}
