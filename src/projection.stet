@@ -9,6 +9,7 @@ import ./seasons { Seasons }
 import ./silage { Silage, Store, total_fed }
 
 pub type RestDays = Int where it >= 0
+pub type StayDays = Int where 1 <= it <= 365
 
 // The farm on the first morning.
 pub data Farm {
@@ -17,6 +18,7 @@ pub data Farm {
   growth: Seasons<Figure>,  // In kg per hectare per day.
   rest: Seasons<RestDays>,
   herd_in: Size? = none,  // If it's in no paddock, the first move brings it in.
+  max_stay: StayDays? = none,
   silage: Silage? = none,
   cutting: Seasons<Figure?>? = none,  // The cover to cut at, in the seasons that have one.
 } where (herd_in is not some(at) or at < paddocks.size) and (cutting is none or silage is not none)
@@ -37,6 +39,7 @@ pub data Shortfall { date: Date, amount: Mass }
 
 pub type Projection {
   pub readonly farm: Farm,
+  pub readonly first_day: Date,
   pub readonly today: Date,
   pub readonly paddocks: List<Paddock>,
   pub readonly herd_in: Size?,
@@ -198,14 +201,24 @@ spec fn Projection.day_since(self, morning: Projection) -> Day {
 
 fn Projection.rest_days(self) -> RestDays { seasons.on(@farm.rest, @today).value }
 
+// The herd's first day in its paddock. If it hasn't moved, that's the projection's first day.
+fn Projection.arrived(self) -> Date { @moves.last()?.date else @first_day }
+
+// Whether the herd has had all its days in the paddock that it's in, not counting today.
+fn Projection.is_stay_over(self) -> Bool {
+  max_stay = @farm.max_stay else return false
+  @herd_in is not none and time.days_between(@arrived(), @today) >= max_stay
+}
+
 fn Projection.next_paddock(self) -> Size? {
   rotation.best_paddock(@paddocks, @today, @rest_days(), @herd_in)
 }
 
 // Leaves one paddock, whose rest begins, for another.
 fn Projection.move_herd(edit self, to: Size) {
-  // **Best move.** The herd only moves once it has run out, and only to the best paddock.
-  proved require @has_run_out()
+  // **Best move.** The herd only moves once it has run out or had its days, and only to the best
+  // paddock.
+  proved require @has_run_out() or @is_stay_over()
   proved require @next_paddock() == to
 
   if @herd_in is some(from) { @paddocks[from].start_rest(@today) }
@@ -231,6 +244,9 @@ fn Projection.feed_herd(edit self) {
   claim @herd_in == @day_since(old self).slept_in()
   claim @today == old @today and @farm == old @farm and @store.cuts == old @store.cuts
   claim terminates
+
+  // If its stay is over but there's nowhere to go, it grazes on, and looks again tomorrow.
+  if @is_stay_over() and @next_paddock() is some(fresh) { @move_herd(fresh) }
 
   var hunger = @graze(@farm.daily_need)
   while hunger > 0 {
@@ -397,6 +413,7 @@ pub fn project(take farm: Farm, first: Date, last: Date) -> Projection {
     herd_in: farm.herd_in,
     store: farm.opening_store(first),
     farm,
+    first_day: first,
     today: first,
     moves: [],
     shortfalls: [],

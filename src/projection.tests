@@ -147,3 +147,43 @@ test "nothing is cut in a season that has no cover to cut at" {
 
   expect project(farm, march(1), march(9)).mower_route() == [(5, 1)]
 }
+
+fn Farm.staying(self, days: StayDays) -> Farm { Farm { ..self, max_stay: days } }
+
+fn Projection.kg_eaten(self) -> List<i128> { @paddocks.map(paddock => paddock.eaten / kilogram) }
+
+test "a herd that has had its days moves on before it eats, even from the best paddock" {
+  projection = project(farm_of([field(5000), field(900)]).staying(3), march(1), march(4))
+  expect projection.route() == [(1, 0), (4, 1)] and projection.kg_eaten() == [300, 100]
+}
+
+test "a herd with nowhere to go grazes on past its days, and moves once a paddock is rested" {
+  farm = farm_of([field(5000), field(9000, last_grazed: march(1)), field(0)], rest: 4).staying(2)
+  projection = project(farm, march(1), march(11))
+  expect projection.route() == [(1, 0), (6, 1), (11, 0)]
+  expect projection.kg_eaten() == [600, 500, 0] and projection.shortfalls.is_empty()
+}
+
+test "a herd on a farm of one paddock stays there" {
+  projection = project(farm_of([field(5000)], rest: 0).staying(1), march(1), march(9))
+  expect projection.route() == [(1, 0)] and projection.shortfalls.is_empty()
+}
+
+test "days on silage count, and a herd that's overdue leaves its regrowth uneaten" {
+  farm = farm_of([field(90), field(500, last_grazed: march(1))], growth: 10, rest: 2)
+  projection = project(farm.with_silage(500).staying(3), march(1), march(4))
+  expect projection.route() == [(1, 0), (4, 1)] and projection.kg_eaten() == [120, 100]
+}
+
+test "a herd that's moved on may run out and move again that day, but not back" {
+  farm = farm_of([field(5000), field(30), field(20)], rest: 0).staying(1)
+  projection = project(farm, march(1), march(3))
+  expect projection.route() == [(1, 0), (2, 1), (2, 2), (3, 0)]
+  expect projection.shortfalls == [short(2, 50)]
+}
+
+test "a herd that needs nothing is moved on too, but not brought in" {
+  farm = Farm { ..farm_of([field(100), field(100)]), daily_need: 0 }.staying(2)
+  expect project(farm, march(1), march(9)).moves.is_empty()
+  expect project(Farm { ..farm, herd_in: 0 }, march(1), march(9)).route() == [(3, 1)]
+}
