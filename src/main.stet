@@ -1,4 +1,4 @@
-// grazing FARM --from DATE --to DATE [--start-in PADDOCK]
+// grazing FARM --from DATE --to DATE [--start-in PADDOCK] [--max-stay DAYS]
 //
 // Reads a farm's files, projects its grazing and prints the report. Only this module uses ports.
 import cli
@@ -14,13 +14,18 @@ import ./report
 // silage.csv, and cutting.csv to cut it from the paddocks.
 data Options {
   farm: cli.File,
-  from: time.Date,  // the first day, as YYYY-MM-DD
-  to: time.Date,    // the last day, as YYYY-MM-DD
-  start_in: Text?,  // the paddock that the herd is in already, if any
+  from: time.Date,                 // the first day, as YYYY-MM-DD
+  to: time.Date,                   // the last day, as YYYY-MM-DD
+  start_in: Text?,                 // the paddock that the herd is in already, if any
+  max_stay: projection.StayDays?,  // move the herd on after this many days in a paddock
 } where from <= to, "--to is before --from"
 
 Options is cli.Cli {
-  farm as "FARM", from as "--from DATE", to as "--to DATE", start_in as "--start-in PADDOCK"
+  farm as "FARM",
+  from as "--from DATE",
+  to as "--to DATE",
+  start_in as "--start-in PADDOCK",
+  max_stay as "--max-stay DAYS"
 }
 
 const bad_input: u8 = 2
@@ -56,6 +61,7 @@ fn main() -> u8 {
     farm.herd_in = at
   }
 
+  farm.max_stay = options.max_stay
   text = report.write(projection.project(farm, options.from, options.to), options.from)
   io.with_stdout(print => print(text)) catch e {
     return complain(lost_output, "the report is incomplete: {e.unquoted()}")

@@ -474,3 +474,235 @@ test "a loss can't be more than the whole cut" with scenarios {
     expect output == refusal("silage.csv, line 2: loss_percent: must be 0 to 100")
   })
 }
+
+test "the herd moves on after its days, with grass left" with scenarios {
+  expected = """
+    From 2027-03-01 to 2027-03-09, the herd needs 100 kg a day.
+    The grass lasts, with no shortfall.
+
+    Moves
+    Date        From  To     Kg to eat
+    2027-03-01  -     Home       1,000
+    2027-03-04  Home  Mill         900
+    2027-03-07  Mill  River        800
+
+    Shortfalls
+    None.
+
+    Grass, in kg
+    Paddock  Starting  Grown  Eaten  Remaining  Residual
+    Home        2,500      0    300      2,200     1,500
+    Mill        2,400      0    300      2,100     1,500
+    River       2,300      0    300      2,000     1,500
+    Total       7,200      0    900      6,300     4,500
+
+    """
+  with_farm(() => {
+    output = run_on(
+      "--from 2027-03-01 --to 2027-03-09 --max-stay 3",
+      paddocks: "Home,1,2500,4,\nMill,1,2400,4,\nRiver,1,2300,4,",
+      growth: 0,
+      rest: 2,
+    )
+    expect output == CommandResult { stdout: expected }
+  })
+}
+
+test "a herd that runs out sooner moves then, and starts a new count" with scenarios {
+  expected = """
+    From 2027-03-01 to 2027-03-09, the herd needs 100 kg a day.
+    The grass lasts, with no shortfall.
+
+    Moves
+    Date        From   To     Kg to eat
+    2027-03-03  Home   Mill         600
+    2027-03-06  Mill   River        550
+    2027-03-09  River  Top          500
+
+    Shortfalls
+    None.
+
+    Grass, in kg
+    Paddock  Starting  Grown  Eaten  Remaining  Residual
+    Home        1,750      0    250      1,500     1,500
+    Mill        2,100      0    250      1,850     1,500
+    River       2,050      0    300      1,750     1,500
+    Top         2,000      0    100      1,900     1,500
+    Total       7,900      0    900      7,000     6,000
+
+    """
+  with_farm(() => {
+    output = run_on(
+      "--from 2027-03-01 --to 2027-03-09 --start-in Home --max-stay 3",
+      paddocks: "Home,1,1750,4,\nMill,1,2100,4,\nRiver,1,2050,4,\nTop,1,2000,4,",
+      growth: 0,
+      rest: 2,
+    )
+    expect output == CommandResult { stdout: expected }
+  })
+}
+
+test "with --start-in, the projection's first day is the herd's first day there" with scenarios {
+  expected = """
+    From 2027-03-01 to 2027-03-02, the herd needs 100 kg a day.
+    The grass lasts, with no shortfall.
+
+    Moves
+    Date        From  To    Kg to eat
+    2027-03-02  Home  Mill        540
+
+    Shortfalls
+    None.
+
+    Grass, in kg
+    Paddock  Starting  Grown  Eaten  Remaining  Residual
+    Home        1,800     40    100      1,740     1,500
+    Mill        2,000     40    100      1,940     1,500
+    River       3,460     80      0      3,540     3,000
+    Total       7,260    160    200      7,220     6,000
+
+    """
+  with_farm(() => {
+    output = run_on(
+      "--from 2027-03-01 --to 2027-03-02 --start-in Home --max-stay 1",
+      paddocks: "Home,1,1800,4,\nMill,1,2000,4,\nRiver,2,1730,4,",
+      growth: 20,
+      rest: 2,
+    )
+    expect output == CommandResult { stdout: expected }
+  })
+}
+
+test "the grass that's left behind keeps growing, and is grazed later" with scenarios {
+  expected = """
+    From 2027-03-01 to 2027-03-08, the herd needs 100 kg a day.
+    The grass lasts, with no shortfall.
+
+    Moves
+    Date        From   To     Kg to eat
+    2027-03-01  -      Home         510
+    2027-03-03  Home   Mill         510
+    2027-03-05  Mill   River        510
+    2027-03-07  River  Home         370
+
+    Shortfalls
+    None.
+
+    Grass, in kg
+    Paddock  Starting  Grown  Eaten  Remaining  Residual
+    Home        2,000     80    400      1,680     1,500
+    Mill        1,980     80    200      1,860     1,500
+    River       1,960     80    200      1,840     1,500
+    Total       5,940    240    800      5,380     4,500
+
+    """
+  with_farm(() => {
+    output = run_on(
+      "--from 2027-03-01 --to 2027-03-08 --max-stay 2",
+      paddocks: "Home,1,2000,4,\nMill,1,1980,4,\nRiver,1,1960,4,",
+      growth: 10,
+      rest: 1,
+    )
+    expect output == CommandResult { stdout: expected }
+  })
+}
+
+test "the grass that's left behind can be cut once it's rested" with scenarios {
+  expected = """
+    From 2027-03-01 to 2027-03-06, the herd needs 100 kg a day.
+    The feed lasts, with no shortfall.
+
+    Moves
+    Date        From  To    Kg to eat
+    2027-03-01  -     Home      1,120
+    2027-03-04  Home  Mill        780
+
+    Cuts
+    Date        Paddock  Ready       Kg cut  Kg lost
+    2027-03-06  Home     2027-03-12     920       92
+
+    Silage fed
+    None.
+
+    Shortfalls
+    None.
+
+    Grass, in kg
+    Paddock  Starting  Grown  Eaten  Cut  Remaining  Residual
+    Home        2,600    120    300  920      1,500     1,500
+    Mill        2,200    120    300    0      2,020     1,500
+    Total       4,800    240    600  920      3,520     3,000
+
+    Silage, in kg
+    Starting  Cut  Lost  Fed  Remaining
+           0  920    92    0        828
+
+    """
+  with_farm(() => {
+    output = run_on(
+      "--from 2027-03-01 --to 2027-03-06 --max-stay 3",
+      paddocks: "Home,1,2600,4,\nMill,1,2200,4,",
+      growth: 20,
+      rest: 1,
+      silage: "0,10,5",
+      cutting: "1,1,2400",
+    )
+    expect output == CommandResult { stdout: expected }
+  })
+}
+
+test "a stay that's never reached changes nothing" with scenarios {
+  expected = """
+    From 2027-03-01 to 2027-03-07, the herd needs 100 kg a day.
+    The grass first runs short on 2027-03-06. In all, it's 150 kg short over 2 days.
+
+    Moves
+    Date        From  To    Kg to eat
+    2027-03-01  -     Home        300
+    2027-03-04  Home  Mill        250
+
+    Shortfalls
+    Date        Kg short
+    2027-03-06        50
+    2027-03-07       100
+    Total            150
+
+    Grass, in kg
+    Paddock  Starting  Grown  Eaten  Remaining  Residual
+    Home        1,800      0    300      1,500     1,500
+    Mill        1,750      0    250      1,500     1,500
+    Total       3,550      0    550      3,000     3,000
+
+    """
+  with_farm(() => {
+    output = run_on(
+      "--from 2027-03-01 --to 2027-03-07 --max-stay 365",
+      paddocks: "Home,1,1800,4,\nMill,1,1750,4,",
+      growth: 0,
+      rest: 20,
+    )
+    expect output == CommandResult { stdout: expected }
+  })
+}
+
+test "a stay has to be 1 to 365 days" with scenarios {
+  with_farm(() => {
+    expect run_command("{three_days} --max-stay {each("0", "366", "-1")}")
+      == refusal("--max-stay must be 1 to 365 (see --help)")
+  })
+}
+
+test "a stay has to be a whole number" with scenarios {
+  with_farm(() => {
+    expect run_command("{three_days} --max-stay={each("2.5", "three", "")}")
+      == refusal("--max-stay has to be an integer (see --help)")
+  })
+}
+
+test "the help describes --max-stay" with scenarios {
+  with_farm(() => {
+    expect run_command("--help").stdout.contains(
+      "--max-stay DAYS     move the herd on after this many days in a paddock (1 to 365)\n"
+    )
+  })
+}
