@@ -1,6 +1,6 @@
 // These tests run the real main on a simulated machine.
 import server/scenarios { CommandResult, run_command, start_command, write_file }
-import ./model { Cutter, World, day_count }
+import ./model { Cutter, Mover, World, day_count }
 import ./model_report
 
 const paddock_columns = "name,area_ha,cover_kg_ha,residual_cm,last_grazed\n"
@@ -56,12 +56,13 @@ test "a farm's files become a report" with scenarios {
 fn check_report(world: World) {
   (first, last) = (world.date(0), world.date(day_count - 1))
   start_in = world.first_field().map(at => "--start-in {model.name_of(at)}") else ""
+  max_stay = world.max_stay.map(days => "--max-stay {days}") else ""
   scenarios.run(main, autostart: false, () => {
     for sheet in farm_files.Sheet.all {
       if world.has(sheet) { write_file("farm/{sheet.name}.csv", world.file(sheet)) }
     }
 
-    output = run_command("farm --from {first} --to {last} {start_in}")
+    output = run_command("farm --from {first} --to {last} {start_in} {max_stay}")
     if world.expected() is some(outcome) {
       expect output.exit_code == 0 and output.stderr == ""
       lines = model_report.squeeze(output.stdout)
@@ -79,6 +80,10 @@ test "the report on any farm is the model's, and it balances" (world: World) wit
 
 test "so is the report on a farm that lives on its own silage" (cutter: Cutter) with scenarios {
   check_report(cutter.world())
+}
+
+test "so is the report on a farm that moves the herd on" (mover: Mover) with scenarios {
+  check_report(mover.world())
 }
 
 test "the herd can start in a paddock, even one that it couldn't move to" with scenarios {

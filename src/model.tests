@@ -5,13 +5,14 @@
 // The model counts a file's figures in ten-thousandths, and a weight in the product of two of them.
 import time { Date }
 import ./farm_files { BadSheet, Sheet }
-import ./projection { project }
+import ./projection { StayDays, project }
 
 const one = 10_000
 pub const kilogram = one * one
 
 type Small = Int where 0 <= it <= 6
 type Area = Int where 1 <= it <= 3
+type Stay = Int where 1 <= it <= 6
 type Digits = Int where 0 <= it <= 9999
 type Places = Int where 0 <= it <= 4
 type Percent = Int where 0 <= it <= 100
@@ -54,6 +55,7 @@ pub data World {
   cutting: Few<Row<Quantity?>>? = none,  // It's only used if there's a pit.
   is_leap_year: Bool,
   starts_in: Small?,
+  max_stay: Stay? = none,
   places: Places,  // How many digits of each fraction are used.
   is_vast: Bool,   // Scales the farm up until its weights need more than 64 bits.
 }
@@ -165,6 +167,7 @@ pub fn World.expected(self) -> Outcome? {
 
   // The whole days for which each paddock has stood empty. It's -1 on the day that the herd leaves.
   var rested: List<Int> = @fields.map(field => (field.days_since_grazed else 1000) - 1)
+  var days_here = 0  // The days that the herd has finished in its paddock.
   var batches = List<Batch>()
   if @pit is some(pit) {
     batches.push(Batch { ready: @date(0), left: @starting_silage(pit) })
@@ -179,8 +182,9 @@ pub fn World.expected(self) -> Outcome? {
     }
 
     var wanted = need
-    while wanted > 0 {
-      if herd_in is some(here) and grass[here].spare() > 0 {
+    var must_leave = herd_in is not none and @max_stay is some(days) and days_here >= days
+    while must_leave or wanted > 0 {
+      if not must_leave and herd_in is some(here) and grass[here].spare() > 0 {
         meal = min(wanted, grass[here].spare())
         grass[here].eaten += meal
         grass[here].remaining -= meal
@@ -190,16 +194,19 @@ pub fn World.expected(self) -> Outcome? {
 
       var best: Int? = none, most: i128 = 0
       for i in 0..@fields.size {
-        if rested[i] >= look_up(@rest, date).whole and grass[i].spare() > most {
+        if herd_in != i and rested[i] >= look_up(@rest, date).whole and grass[i].spare() > most {
           best = i
           most = grass[i].spare()
         }
       }
 
-      next = best else break
+      if best is none and not must_leave { break }
+      must_leave = false
+      next = best else continue
       if herd_in is some(left) { rested[left] = -1 }
       outcome.moves.push(Step { date, from: herd_in, to: next, feed: most })
       herd_in = next
+      days_here = 0
     }
 
     fed = take_silage(edit batches, date, wanted)
@@ -224,6 +231,7 @@ pub fn World.expected(self) -> Outcome? {
     }
 
     for edit days in rested { days += 1 }
+    days_here += 1
   }
 
   outcome.balances = grass
@@ -306,6 +314,7 @@ pub fn World.file(self, sheet: Sheet) -> Text {
 fn World.actual(self) -> Outcome {
   var farm = farm_files.read_farm(@date(0), sheet => @file(sheet), sheet => @has(sheet))
   farm.herd_in = @first_field().map(at => Size(at))
+  farm.max_stay = @max_stay.map(days => StayDays(days))
   projection = project(farm, @date(0), @date(day_count - 1))
   store = projection.store
   Outcome {
@@ -391,6 +400,15 @@ test "it matches on farms that all cut silage" (
     cutter.check()
   }
 }
+
+// A world whose herd is likely to be moved on with grass left: it has a stay, and one animal.
+pub data Mover { base: World, max_stay: Stay, appetite: Quantity }
+
+pub fn Mover.world(self) -> World {
+  World { ..@base, herd: [Group { count: 1, appetite: @appetite }], max_stay: @max_stay }
+}
+
+test "it matches on farms that move the herd on" (mover: Mover) { mover.world().check() }
 
 test "a season that starts on 29 February is still in force the next January" {
   world = World {
