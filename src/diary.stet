@@ -13,7 +13,8 @@ pub spec data Day {
   evening: List<Paddock>,  // After it has eaten, and before any cutting.
   night: List<Paddock>,
   woke_in: Size?,
-  store: Store,  // As it was in the morning.
+  arrived: Date,  // The herd's first day in the paddock that it woke in.
+  store: Store,   // As it was in the morning.
   moves: List<Move>,
   meals: List<Meal>,
   shortfalls: List<Shortfall>,
@@ -60,7 +61,8 @@ pub spec fn Day.feeds_the_herd(self, farm: Farm) -> Bool {
     and @has_no_false_rest()
     and @has_true_moves()
     and @has_best_moves(farm)
-    and @has_no_needless_move()
+    and @has_no_needless_move(farm)
+    and @has_no_overstay(farm)
 }
 
 // **No trespass.** From morning to evening, grass is only eaten, and only where the herd has been.
@@ -149,13 +151,36 @@ pub spec fn Day.has_best_moves(self, farm: Farm) -> Bool {
   }
 }
 
-// **No needless move.** The herd only leaves a paddock that's bare, and eats where it arrives.
-pub spec fn Day.has_no_needless_move(self) -> Bool {
+// Whether the herd woke in a paddock where it has had its days. The day it arrived was day 1.
+pub spec fn Day.has_had_its_days(self, farm: Farm) -> Bool {
+  day_of_stay = time.days_between(@arrived, @date) + 1
+  @woke_in is not none and farm.max_stay is some(days) and day_of_stay > days
+}
+
+// **No needless move.** The herd only leaves a paddock that's bare, or one where it has had its
+// days. It eats where it arrives, unless it needs nothing and was moved on.
+pub spec fn Day.has_no_needless_move(self, farm: Farm) -> Bool {
   @evening.size == @morning.size and every move in @moves {
+    is_moved_on = move.from == @woke_in and @has_had_its_days(farm)
     (move.from is not some(from)
+        or is_moved_on
         or (from < @evening.size and @evening[from].grass <= @evening[from].residual))
       and move.to < @evening.size
-      and @evening[move.to].eaten > @morning[move.to].eaten
+      and (@evening[move.to].eaten > @morning[move.to].eaten
+        or (is_moved_on and farm.daily_need == 0))
+  }
+}
+
+// **No overstay.** A herd that has had its days leaves before it eats, if any other paddock is
+// eligible that morning.
+pub spec fn Day.has_no_overstay(self, farm: Farm) -> Bool {
+  @woke_in is not some(here) or not @has_had_its_days(farm) or every at, paddock in @morning {
+    if at != here and rotation.is_eligible(paddock, @date, seasons.on(farm.rest, @date).value) {
+      not @moves.is_empty()
+        and here < @morning.size
+        and here < @evening.size
+        and @evening[here].eaten == @morning[here].eaten
+    }
   }
 }
 
@@ -211,4 +236,10 @@ pub spec fn paddocks_after(farm: Farm, days: [Day]) -> [Paddock] {
 
 pub spec fn herd_after(farm: Farm, days: [Day]) -> Size? {
   if days.last() is some(day) { day.slept_in() } else { farm.herd_in }
+}
+
+// The herd's first day in the paddock where these days leave it. Every move starts a new count.
+pub spec fn arrival_after(first_day: Date, days: [Day]) -> Date {
+  day = days.last() else return first_day
+  if day.moves.is_empty() { day.arrived } else { day.date }
 }

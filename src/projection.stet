@@ -171,12 +171,14 @@ spec fn Projection.matches_diary(self) -> Bool {
       diary.paddocks_after(@farm, @days[..at]),
       diary.herd_after(@farm, @days[..at]),
     )
+      and day.arrived == diary.arrival_after(@first_day, @days[..at])
       and day.store.silage == @store.silage
       and day.store.cuts == @days[..at].flat_map(earlier => earlier.cuts)
       and day.store.meals == @days[..at].flat_map(earlier => earlier.meals)
   })
     and @paddocks == diary.paddocks_after(@farm, @days)
     and @herd_in == diary.herd_after(@farm, @days)
+    and @arrived() == diary.arrival_after(@first_day, @days)
     and @moves == @days.flat_map(day => day.moves)
     and @store.cuts == @days.flat_map(day => day.cuts)
     and @store.meals == @days.flat_map(day => day.meals)
@@ -191,6 +193,7 @@ spec fn Projection.day_since(self, morning: Projection) -> Day {
     evening: @paddocks,
     night: @paddocks,
     woke_in: morning.herd_in,
+    arrived: morning.arrived(),
     store: morning.store,
     moves: @moves[min(morning.moves.size, @moves.size)..],
     meals: @store.meals[min(morning.store.meals.size, @store.meals.size)..],
@@ -257,13 +260,15 @@ fn Projection.feed_herd(edit self) {
     invariant @day_since(old self).has_no_false_rest()
     invariant @day_since(old self).has_true_moves()
     invariant @day_since(old self).has_best_moves(@farm)
-    invariant @day_since(old self).has_no_needless_move()
+    invariant @day_since(old self).has_no_needless_move(@farm)
+    invariant @day_since(old self).has_no_overstay(@farm)
     invariant @herd_in == @day_since(old self).slept_in()
 
-    // Each paddock is either as it was this morning, or bare, or the one that the herd is in.
+    // Each paddock is either as it was this morning, or bare, or the one that the herd is in, or
+    // resting since the herd was moved on.
     invariant every at, paddock in @paddocks {
       if diary.has_been_in(old @herd_in, @day_since(old self).moves, at) {
-        @herd_in == at or paddock.grass <= paddock.residual
+        @herd_in == at or paddock.grass <= paddock.residual or paddock.rest_began == @today
       } else {
         paddock == (old @paddocks)[at]
       }
@@ -272,6 +277,11 @@ fn Projection.feed_herd(edit self) {
     decreases hunger
 
     next = @next_paddock() else break
+    prove every at, paddock in old @paddocks {
+      diary.has_been_in(old @herd_in, @day_since(old self).moves, at)
+        or (@herd_in != at and @paddocks[at] == paddock)
+    }
+
     @move_herd(next)
     hunger = @graze(hunger)
   }
@@ -363,7 +373,7 @@ fn Projection.run_day(edit self, date: Date) {
 pub fn project(take farm: Farm, first: Date, last: Date) -> Projection {
   proved require first <= last
   proved require not farm.paddocks.any(paddock => is_left_after(paddock, first))
-  claim result.farm == old farm and result.today == last
+  claim result.farm == old farm and result.first_day == first and result.today == last
   claim terminates
 
   // Over the whole projection, all that the herd needs is grazed, fed or reported as short.

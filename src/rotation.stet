@@ -39,6 +39,20 @@ pub fn best_paddock(
 
   var best: Size? = none, most: Mass = 0
   for at, paddock in paddocks {
+    invariant if best is some(leader) {
+      leader < at
+        and herd_in != leader
+        and most > 0
+        and most == on_offer(paddocks[leader], today, rest_days)
+    } else {
+      most == 0
+    }
+
+    invariant every seen in 0..at {
+      rival = on_offer(paddocks[seen], today, rest_days)
+      herd_in == seen or rival < most or (rival == most and (best else 0) <= seen)
+    }
+
     offer = on_offer(paddock, today, rest_days)
     if offer > most and herd_in != at {
       best = at
