@@ -34,6 +34,15 @@ expect_line squeezed '9999-12-27 Hay 10000-12-27 1,000,000,000,000,000 990,000,0
 expect_line squeezed \
   '10,000,000 365,242,100,000,000,000,000 361,589,679,000,000,000,000 0 3,652,421,000,010,000,000'
 
+# The herd is moved between two paddocks every morning.
+cp -R farm mover
+printf 'Twin,%s,%s,1,\n' $most $most >> mover/paddocks.csv
+printf 'month,day,rest_days\n1,1,0\n' > mover/rest.csv
+"$PROGRAM" mover --from 0000-01-01 --to 9999-12-31 --max-stay 1 > report
+tail -n 20 report | tr -s ' ' > squeezed
+expect_line squeezed '9999-12-31 Twin Vast 182,621,300,000,000,000,000'
+[ "$(grep -c '^[0-9]' report)" = 3652425 ] || { echo "expected a move on each day"; exit 1; }
+
 # A report that can't be written is an error.
 code=0
 "$PROGRAM" farm --from 2027-01-01 --to 2027-01-01 > /dev/full 2> err || code=$?
