@@ -17,3 +17,7 @@ between '^Then add' '^Now ' > farm/cutting.csv
 between '^Now ' '^Ready is' > expected
 "$PROGRAM" farm --from 2027-03-01 --to 2027-03-14 > report
 grep . report | diff expected -
+
+between "^With .--max-stay 3" '^A rest is never' > expected
+"$PROGRAM" "$project/example" --from 2027-03-01 --to 2027-03-14 --max-stay 3 > report
+sed -n '/^Moves/,/^$/p' report | grep . | diff expected -
