@@ -39,3 +39,31 @@ These are new:
 - Files with a byte order mark, other line endings, UTF-16, stray quotes, ragged rows, repeated headings or their content twice, and empty ones.
 - A linked farm, linked files, a farm inside a farm, a pipe for a file, the tool piped into itself, and a full disk.
 - Size, with `--max-stay 1`: example/ to the year 9999 took 1 s, and 1,000 paddocks for ten years 0.3 s. A year with a million animals on 10,000 paddocks took 18 s.
+
+## 2027-01-06, a second review, at e61cb51
+No new bug. The one above, a tab in a name, is still there.
+
+### For the owner to decide
+These are in addition to the ten above, and each gives exit code 0 with no warning. Each is example/ with the changes shown, from 2027-03-01 to 2027-03-14 unless it gives other dates.
+
+NOTES.md or README.md gives the rule behind these:
+
+11. **A move for a mouthful can cost weeks of grass, even without `--max-stay`.** Use the paddocks `Home,1,2450,4,`, `Big,5,1500,4,` and `Small,1,1500,4,`, a herd of `10,10`, and growth of `1,1,0` and `3,11,40`, for all of March. The herd is 50 kg short, on one day. Raise both covers of 1500 to 1501, and it's 1,304 kg short over 22 days: it passes through Big for 5 kg, which starts a 30-day rest there. Should a move need a least amount to eat? NOTES.md's open question asks that only of `--max-stay`.
+12. **Cover has no ceiling, so summer's surplus all keeps for winter.** With a herd of `16,15`, from 2027-03-01 to 2028-02-29, "The grass lasts". But the herd winters on covers of over 9,000 kg a hectare, and Mill ends at 12,480, which is 48 cm. Started on 15 October with every cover at 3,500, the same herd is 1,623 kg short. Should the report warn of such covers?
+13. **A growth table that stops early runs on through winter.** From 2027-11-01 to 2028-02-29, example/ is 52,661 kg short. Without the row for 15 October, July's rate is used all winter, and it's 20,849 kg. The report doesn't show which rates it used.
+14. **A `cut_at_kg_ha` of 0 cuts everything, though a farmer may mean "don't cut".** Use a herd of `8,15`, a silage.csv of `0,20,42` and README.md's cutting.csv, from 2027-10-15 to 2028-02-29. It's 109 kg short, from 20 February. With `10,1,0` for `10,1,`, it's 2,880 kg short, from 4 November.
+
+These are new:
+
+15. **A point between thousands is read as a decimal point.** A conversion of `125,1000` is 1,925 kg short. Written as `125,1.000`, the base is 1 kg, and "The grass lasts".
+16. **Turkish capitals make a different name.** NOTES.md says that case doesn't matter, but `Kır` and `KIR` are accepted as two paddocks, and `--start-in KIR` doesn't find `Kır`. It isn't listed as a bug, since Unicode's default rules pair `I` with `i`, and an owner could fairly want those.
+
+### What was tried
+- 500 random farms, with up to 150 paddocks, 1,500 days and a season for every day, starting in 1899, 1999, 2027, 2099 or 2399. Without `--max-stay`, each report was byte for byte that of a build from before the option (dc529a9), as the ticket requires.
+- On those farms, an earlier `--to` changed no earlier move, cut or shortfall. Nor did shuffling the columns or the seasons, or quoting and padding every cell, change a report. On 121, a stay as long as the whole span changed nothing. On 131 without silage or `--max-stay`, stopping partway and starting again from the report's figures gave the same moves, shortfalls and remaining grass.
+- 6,000 randomly damaged files. Each gave a report, or exit code 2 and one line that named a file. Line numbers were right after blank rows and two-line cells.
+- What spreadsheets write: `30.0`, `1.5E+01`, `20%`, `N/A`, dates with times, blank columns and a million empty rows. Numbers that would wrap around in 8, 32 or 64 bits.
+- Names in other scripts, with accents typed both ways, emoji and terminal escapes. Odd folder names, options before the folder, and other time zones and locales.
+- A 5 MB report sent to a reader that stalls for 40 s, a pipe that doesn't block, a closed output and a file size limit. Signals while it works and while it writes. An incomplete report never had exit code 0.
+- A farm's folder replaced during a run. The report can then mix the old paddocks with the new herd. That was seen with paddocks.csv padded to 25 MB, to slow the reading, so it isn't counted as a bug.
+- Size: 500 paddocks with daily tables for 100 years took 2 s. Cutting 40 paddocks to the year 9999 took 4 s and 1.1 GB, for a 180 MB report.
