@@ -711,3 +711,69 @@ test "the help describes --max-stay" with scenarios {
     )
   })
 }
+
+const two_weeks = "farm --from 2027-03-01 --to 2027-03-14"
+const example_herd = "name,count,appetite_kg\nCows,30,15\nHeifers,8,9.5\nBull,1,18\n"
+const example_paddocks = """
+  name,area_ha,cover_kg_ha,residual_cm,last_grazed
+  Home,2.5,2300,4,
+  River,3,2150,4,2027-02-10
+  Mill,2,2400,4,
+  Top,3.5,1900,5,2027-02-20
+
+  """
+
+// The farm in example/, which is 1,925 kg short over those two weeks.
+fn with_example(scene: fn()) {
+  with_farm(() => {
+    write_file("farm/paddocks.csv", example_paddocks)
+    write_file("farm/herd.csv", example_herd)
+    write_file("farm/growth.csv", "month,day,growth_kg_ha\n3,1,22\n4,1,60\n7,1,40\n10,15,8\n")
+    write_file("farm/rest.csv", "month,day,rest_days\n3,1,30\n4,1,18\n7,1,28\n10,15,60\n")
+    scene()
+  })
+}
+
+test "a tab between its words doesn't make a second paddock" with scenarios {
+  with_example(() => {
+    write_file(
+      "farm/paddocks.csv",
+      "{paddock_columns}Top Field,1,3000,4,\n\"Top\tField\",1,3000,4,\n",
+    )
+    expect run_command(two_weeks)
+      == refusal("paddocks.csv, line 3: there's already a paddock called Top Field")
+  })
+}
+
+test "a line break in a name is a space, in --start-in and in the report" with scenarios {
+  expected = """
+    From 2027-03-01 to 2027-03-05, the herd needs 468 kg a day.
+    The grass lasts, with no shortfall.
+
+    Moves
+    Date        From       To          Kg to eat
+    2027-03-04  Top Field  Total Acre      1,388
+
+    Shortfalls
+    None.
+
+    Grass, in kg
+    Paddock     Starting  Grown  Eaten  Remaining  Residual
+    Top Field      3,000    110  1,588      1,522     1,500
+    Total Acre     2,800    110    752      2,158     1,500
+    Total          5,800    220  2,340      3,680     3,000
+
+    """
+  with_example(() => {
+    write_file(
+      "farm/paddocks.csv",
+      "{paddock_columns}\"Top\r\nField\",1,3000,4,\nTotal Acre,1,2800,4,\n",
+    )
+    write_file("farm/herd.csv", "name,count,appetite_kg,,\nCows,20,15,,\nCows,10,15, ,\n,1,18,,\n")
+    start_in = "farm --from 2027-03-01 --to 2027-03-05 --start-in"
+    expect run_command("{start_in} 'Top{each(" ", "\t", "\n")}Field'")
+      == CommandResult { stdout: expected }
+    expect run_command("{start_in} TopField")
+      == refusal("--start-in: there's no paddock called TopField")
+  })
+}
