@@ -1,6 +1,6 @@
 // Draws paddocks' names from awkward pieces, and reads the report as a farmer would see it.
 import time { Date }
-import ./farm_files
+import ./farm_files { BadSheet }
 import ./projection { Farm, project }
 import ./report
 
@@ -27,8 +27,8 @@ type Name = List<Piece> where it.size <= 3
 type Names = List<Name> where 1 <= it.size <= 3
 
 // Each paddock starts with 7,777 kg, and the herd moves into the first.
-fn farm_with(names: Names) -> Farm {
-  rows = names.map(name => "\"{name.map(piece => piece.text).join("")}\",1,7777,0,\n")
+fn farm_with(names: [Text]) -> Farm {
+  rows = names.map(name => "\"{name}\",1,7777,0,\n")
   farm_files.read_farm(
     today,
     sheet => match sheet {
@@ -56,7 +56,7 @@ fn as_seen(cell: Str) -> Text {
 fn are_distinct(labels: [Text]) -> Bool { Set.of(labels).size == labels.size }
 
 test "every paddock can be told apart in the report, and found by the name shown" (names: Names) {
-  farm = farm_with(names) catch _ {
+  farm = farm_with(names.map(name => name.map(piece => piece.text).join(""))) catch _ {
     // Names that their letters alone tell apart are never refused.
     letters = names.map(name => name.map(piece => piece.letters).join(""))
     expect not are_distinct(letters + ["", "-", "total"])
@@ -73,4 +73,59 @@ test "every paddock can be told apart in the report, and found by the name shown
 
   expect labels.size == names.size and are_distinct(labels + ["", nowhere, total])
   for at, label in labels { expect farm.find(label) == at }
+}
+
+table Spacer          | text: Str  | is_break: Bool {
+  space               | " "        | false
+  no_break_space      | "\u{a0}"   | false
+  wide_space          | "\u{3000}" | false
+  tab                 | "\t"       | true
+  line_feed           | "\n"       | true
+  vertical_tab        | "\u{b}"    | true
+  form_feed           | "\u{c}"    | true
+  carriage_return     | "\r"       | true
+  next_line           | "\u{85}"   | true
+  line_separator      | "\u{2028}" | true
+  paragraph_separator | "\u{2029}" | true
+}
+
+type Gap = List<Spacer> where 1 <= it.size <= 3
+
+// One way to type Far Top Field.
+data Spacing { first: Gap, second: Gap }
+
+fn Spacing.name(self, write: fn(Gap) -> Text) -> Text {
+  "Far{write(@first)}Top{write(@second)}Field"
+}
+
+fn as_typed(gap: Gap) -> Text { gap.map(spacer => spacer.text).join("") }
+
+// Spaces stay as they are, and each run of tabs and line breaks is one more.
+fn as_reported(gap: Gap) -> Text {
+  var text = ""
+  for at, spacer in gap {
+    if not spacer.is_break {
+      text.add(spacer.text)
+    } else if at == 0 or not gap[at - 1].is_break {
+      text.add(" ")
+    }
+  }
+
+  text
+}
+
+test "names that differ only in their gaps are one paddock" (one: Spacing, other: Spacing) {
+  expect farm_with([one.name(as_typed), other.name(as_typed)]) fails BadSheet {
+    sheet: :paddocks,
+    ..,
+  }
+
+  // A name with a gap left out is another paddock.
+  farm = farm_with(["FarTop Field", "Far TopField", "FarTopField", one.name(as_typed)])
+  expect farm.find(other.name(as_typed)) == 3
+}
+
+test "the report shows each run of tabs and line breaks as one space" (spacing: Spacing) {
+  text = report.write(project(farm_with([spacing.name(as_typed)]), today, today), today)
+  expect text.count(spacing.name(as_reported)) == 2  // In the moves, and in the balance.
 }
