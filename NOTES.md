@@ -16,6 +16,7 @@
 10. No silage is fed before it's ready, or twice.
 11. Silage is only fed when there's no grass that the herd may eat.
 12. The herd never leaves grass above the residual behind before it has had its `--max-stay` days in that paddock. Without the option, it never does.
+13. Two names that differ only in the kind or number of spaces, tabs or line breaks between their words are one paddock.
 
 ## Other rules
 - The herd doesn't move every day. It stays until its paddock is down to the residual, and moves then, partway through the day.
@@ -43,5 +44,6 @@
 - An area, a cover, a height, a rate, an appetite, a count or `store_kg` is at most 10,000,000, which keeps the exact totals from overflowing. So is the cover that a residual converts to. None may be negative, and an area can't be 0.
 - Every file needs a row, and all of its columns, even `last_grazed` and `cut_at_kg_ha`, so that a misspelled heading can't drop a rest or a cut. `last_grazed` can't be after the first day.
 - No two columns may have the same heading, even if they're ignored, and a row needs as many cells as the header.
-- Paddocks' names have to differ by more than case, the kind or number of spaces between their words, and invisible or control characters. None of those matter in `--start-in`, and case doesn't matter in a heading. A name can't look blank, or be `Total` or `-`, which the report uses. Letters of different alphabets count as different, even if they look alike.
+- Paddocks' names have to differ by more than case, the kind or number of spaces, tabs and line breaks between their words, and other invisible or control characters. None of those matter in `--start-in`, and case doesn't matter in a heading. A name can't look blank, or be `Total` or `-`, which the report uses. Letters of different alphabets count as different, even if they look alike.
+- A tab or a line break between a name's words is a space, and the report shows each run of them as one. Line breaks are LF, CR, vertical tab, form feed, U+0085, U+2028 and U+2029.
 - The files are UTF-8, with commas between cells. The tool only reads inside the farm's folder, so a link that leads out of it is refused.

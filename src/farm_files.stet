@@ -1,7 +1,6 @@
 // Reads a farm from its CSV files. Every value is checked here, as it comes in.
 import csv
 import time { Date }
-import unicode
 import ./amounts { Conversion, Figure, Mass, Number, max_figure, weigh }
 import ./names
 import ./paddock { Paddock }
@@ -98,7 +97,7 @@ fn read_conversion(text: Str) -> Conversion {
 // Whether this is the row's paddock, before anything has grown or been eaten. Its residual is its
 // area times the cover at its height, rounded up to a Figure.
 spec fn PaddockRow.describes(self, paddock: Paddock, conversion: Conversion) -> Bool {
-  paddock.name == unicode.trim(@name)
+  paddock.name == names.tidy(@name)
     and paddock.area_ha == @area_ha
     and paddock.starting == @area_ha.units * @cover_kg_ha.units
     and paddock.residual == @area_ha.units * conversion.exact_cover(@residual_cm).ceil_div(10_000)
@@ -122,7 +121,7 @@ fn read_paddocks(text: Str, conversion: Conversion, first_day: Date) -> List<Pad
 
   var paddocks = List<Paddock>(), keys = Set<Text>()
   for (line, row) in read_rows<PaddockRow>(:paddocks, text) {
-    name = unicode.trim(row.name)
+    name = names.tidy(row.name)
     key = names.key(name)
     if key.is_empty() { refuse(:paddocks, line, "name: can't be blank") }
     if names.is_reserved(name) {
