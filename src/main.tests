@@ -777,3 +777,19 @@ test "a line break in a name is a space, in --start-in and in the report" with s
       == refusal("--start-in: there's no paddock called TopField")
   })
 }
+
+test "a row of totals isn't taken for a paddock" with scenarios {
+  with_example(() => {
+    write_file("farm/paddocks.csv", "{example_paddocks}Totals,11,2150,4,\n")
+    expect run_command(two_weeks)
+      == refusal("paddocks.csv, line 6: name: can't be Totals, which marks a row of totals")
+  })
+}
+
+test "a row of totals isn't taken for more animals" with scenarios {
+  with_example(() => {
+    write_file("farm/herd.csv", "{example_herd}Total,39,42.5\n")
+    expect run_command(two_weeks)
+      == refusal("herd.csv, line 5: name: can't be Total, which marks a row of totals")
+  })
+}
