@@ -1,3 +1,4 @@
+import unicode
 import ./amounts { kilogram }
 
 const first_day = Date { year: 2027, month: 3, day: 1 }
@@ -173,4 +174,67 @@ test "a damaged file is read or refused, and never causes a panic" (
   at = Int(position) % damaged.size
   if new_byte is some(byte) { damaged[at] = byte } else { damaged.truncate(at) }
   _ = read_with(sheet, damaged.utf8_lossy()) catch _ { return }
+}
+
+table Padding    | text: Str {
+  nothing        | ""
+  space          | " "
+  no_break_space | "\u{a0}"
+  tab            | "\t"
+  zero_width     | "\u{200b}"
+}
+
+// One way to type a name, which a farmer would read as the same.
+data Typing { capitals: u16, before: Padding, between: Padding, after: Padding }
+
+fn Typing.of(self, name: Str) -> Text {
+  var typed = ""
+  for at, char in name.char_list() {
+    typed.push_char(
+      if ((@capitals >> (at % 16)) & 1) == 1 { unicode.upper_char(char) } else { char }
+    )
+    if char == ' ' { typed.add(@between.text) }
+  }
+
+  "{@before.text}{typed}{@after.text}"
+}
+
+type Place = Int where 0 <= it <= 2
+
+// Three good rows of paddocks.csv or herd.csv, one of which has this name.
+fn rows_naming(sheet: Sheet, name: Str, place: Place) -> Text {
+  var all: List<Text> = ["A", "B"]
+  all.insert(place, name)
+  figures: Str = if sheet is :paddocks { "1,1,4," } else { "1,1" }
+  all.map(label => "{label},{figures}\n").join("")
+}
+
+test "a row of totals is refused, however it's typed and wherever it is" (
+  typing: Typing,
+  place: Place,
+) {
+  for sheet in [Sheet.paddocks, Sheet.herd] {
+    for word in ["total", "totals", "subtotal", "grand total", "sum"] {
+      for colon in ["", ":"] {
+        rows = rows_naming(sheet, typing.of("{word}{colon}"), place)
+        expect fault(sheet, rows).starts_with("{place + 2}: name: can't be ")
+      }
+    }
+  }
+}
+
+test "a name that's only like a total's is accepted" (typing: Typing, place: Place) {
+  for sheet in [Sheet.paddocks, Sheet.herd] {
+    for name in [
+      "total acre", "summer", "top total", "grand", "grandtotal", "sub total", "sum :", "sum::",
+      ":sum", "total: 2",
+    ] {
+      expect fault(sheet, rows_naming(sheet, typing.of(name), place)) == "no fault"
+    }
+  }
+}
+
+test "only the names of paddocks and animals can mark a row of totals" {
+  expect read_with(:herd, "note,count,appetite_kg\nTotal,2,3\n").daily_need == 6 * kilogram
+  expect read_with(:rest, "name,month,day,rest_days\nTotal,1,1,9\n").rest[0].value == 9
 }
