@@ -74,10 +74,18 @@ fn decode_rows<T: csv.Csv + Owned>(sheet: Sheet, text: Str) -> List<(Int, T)> {
   var rows = List<(Int, T)>()
   while reader.next() {
     if reader.row.all(cell => cell.is_blank()) { continue }  // A spreadsheet's empty row.
+    check_row(sheet, reader)
     rows.push((reader.line, reader.decode<T>(csv.RecordOptions { trim_cells: true })))
   }
 
   rows
+}
+
+// Refuses a row that could be decoded, but doesn't mean what it would be taken for.
+fn check_row(sheet: Sheet, reader: csv.Reader) {
+  if sheet is :paddocks | :herd and reader.get("name") is some(name) and names.marks_totals(name) {
+    refuse(sheet, reader.line, "name: can't be {names.tidy(name)}, which marks a row of totals")
+  }
 }
 
 fn read_conversion(text: Str) -> Conversion {

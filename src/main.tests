@@ -109,10 +109,11 @@ test "a paddock can't be listed twice by a name that only looks the same" with s
 
 test "a paddock can't be called what the report calls a total, or no paddock" with scenarios {
   name = each("Total", "TOTAL", "-")
+  reason: Str = if name == "-" { "the report uses" } else { "marks a row of totals" }
   with_farm(() => {
     write_file("farm/paddocks.csv", "{paddock_columns}Top,1,1700,4,\n{name},1,1700,4,\n")
     expect run_command(three_days)
-      == refusal("paddocks.csv, line 3: name: can't be {name}, which the report uses")
+      == refusal("paddocks.csv, line 3: name: can't be {name}, which {reason}")
   })
 }
 

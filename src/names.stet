@@ -1,4 +1,4 @@
-// Compares paddocks' names as a farmer would, reading them in the report.
+// Compares names as a farmer would, reading them in the report.
 import unicode
 
 // The report puts these where a paddock's name would go.
@@ -31,3 +31,8 @@ pub fn key(name: Str) -> Text {
 }
 
 pub fn is_reserved(name: Str) -> Bool { key(name) == key(total) or key(name) == key(no_paddock) }
+
+const keys_of_totals: List<Text> = ["total", "totals", "subtotal", "grand total", "sum"]
+
+// Whether a spreadsheet's row of totals would have this name.
+pub fn marks_totals(name: Str) -> Bool { keys_of_totals.has(key(name).trim_suffix(":")) }
