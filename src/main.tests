@@ -794,3 +794,11 @@ test "a row of totals isn't taken for more animals" with scenarios {
       == refusal("herd.csv, line 5: name: can't be Total, which marks a row of totals")
   })
 }
+
+test "a comma inside a number can't push a figure under a blank heading" with scenarios {
+  with_example(() => {
+    write_file("farm/herd.csv", "count,appetite_kg,\n1,200,15\n")
+    expect run_command(two_weeks)
+      == refusal("herd.csv, line 2: column 3 has no heading, so its cell must be blank")
+  })
+}
