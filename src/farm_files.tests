@@ -238,3 +238,40 @@ test "only the names of paddocks and animals can mark a row of totals" {
   expect read_with(:herd, "note,count,appetite_kg\nTotal,2,3\n").daily_need == 6 * kilogram
   expect read_with(:rest, "name,month,day,rest_days\nTotal,1,1,9\n").rest[0].value == 9
 }
+
+// A good file's header and first row, with one more column at this position, counting from 0.
+fn with_column(sheet: Sheet, at: Int, heading: Str, cell: Str) -> Text {
+  var text = ""
+  for number, line in good_text(sheet).lines()[..2] {
+    var cells = line.split(',').list()
+    cells.insert(at, if number == 0 { heading } else { cell })
+    text.add("{cells.join(",")}\n")
+  }
+
+  text
+}
+
+test "in any file, a column needs a heading unless it's blank" (heading: Padding, blank: Padding) {
+  for sheet in Sheet.all {
+    plain = read_with(sheet, good_text(sheet).lines()[..2].join("\n"))
+    for at in 0..=header(sheet).split(',').count() {
+      expect read_with(sheet, with_column(sheet, at, heading.text, blank.text)) == plain
+      for cell in ["0", "note"] {
+        expect read_with(sheet, with_column(sheet, at, "other", cell)) == plain
+        expect read_with(sheet, with_column(sheet, at, heading.text, cell)) fails BadSheet {
+          sheet,
+          line: 2,
+          message: "column {at + 1} has no heading, so its cell must be blank",
+        }
+      }
+    }
+  }
+}
+
+test "every blank heading is checked, even in a row that has nothing else" {
+  expect read_with(:herd, "count,appetite_kg,,\n1,1,,\n,,,15\n") fails BadSheet {
+    sheet: :herd,
+    line: 3,
+    message: "column 4 has no heading, so its cell must be blank",
+  }
+}
