@@ -27,7 +27,7 @@
 - A herd with nowhere to go stays where it is, and eats each day's regrowth above the residual. That paddock's rest only begins when the herd leaves it.
 - `--start-in` may name a paddock that isn't rested. The herd grazes there from the first day, and that isn't counted as a return.
 - These likely slips are accepted, though they can change the answer:
-  - A cell under a blank heading is ignored. So under `count,appetite_kg,` the row `1,200,15` is one animal that eats 200 kg.
+  - A comma inside a number can push a figure into a column that has a heading, but is ignored. So under `count,appetite_kg,notes` the row `1,200,15` is one animal that eats 200 kg.
   - `kg_ha_per_cm` may be 0, and then a residual's height makes no difference.
 - The mower doesn't look ahead. It cuts every paddock that's due, even if the herd then goes short while that paddock rests and its silage waits.
 - A herd that isn't in any paddock yet is fed silage too.
@@ -42,7 +42,7 @@
 - A season that starts on 29 February starts on 1 March in other years, unless another is listed for that day. Seasons may be listed in any order, but two in one table can't start on the same day.
 - An area, a cover, a height, a rate, an appetite, a count or `store_kg` is at most 10,000,000, which keeps the exact totals from overflowing. So is the cover that a residual converts to. None may be negative, and an area can't be 0.
 - Every file needs a row, and all of its columns, even `last_grazed` and `cut_at_kg_ha`, so that a misspelled heading can't drop a rest or a cut. `last_grazed` can't be after the first day.
-- No two columns may have the same heading, even if they're ignored, and a row needs as many cells as the header.
+- No two columns may have the same heading, even if they're ignored, and a row needs as many cells as the header. A heading or a cell that has only spaces of any kind counts as blank when looking for cells under blank headings.
 - Paddocks' names have to differ by more than case, the kind or number of spaces, tabs and line breaks between their words, and other invisible or control characters. None of those matter in `--start-in`, and case doesn't matter in a heading. A name can't look blank, or be `-`, which the report uses. Letters of different alphabets count as different, even if they look alike.
 - A tab or a line break between a name's words is a space, and the report shows each run of them as one. Line breaks are LF, CR, vertical tab, form feed, U+0085, U+2028 and U+2029.
 - A row of totals is known by its whole name, compared as paddocks' names are. So `Total Acre`, `Sub Total` and `Total :`, with a space before the colon, are ordinary names.

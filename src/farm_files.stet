@@ -86,6 +86,13 @@ fn check_row(sheet: Sheet, reader: csv.Reader) {
   if sheet is :paddocks | :herd and reader.get("name") is some(name) and names.marks_totals(name) {
     refuse(sheet, reader.line, "name: can't be {names.tidy(name)}, which marks a row of totals")
   }
+
+  // A comma inside a number pushes the later cells along, into any spare column.
+  for at, cell in reader.row {
+    if reader.names[at].is_blank() and not cell.is_blank() {
+      refuse(sheet, reader.line, "column {at + 1} has no heading, so its cell must be blank")
+    }
+  }
 }
 
 fn read_conversion(text: Str) -> Conversion {
