@@ -802,3 +802,13 @@ test "a comma inside a number can't push a figure under a blank heading" with sc
       == refusal("herd.csv, line 2: column 3 has no heading, so its cell must be blank")
   })
 }
+
+const bought_silage = "store_kg,loss_percent,wait_days\n5000,20,42\n"
+
+test "Silage.csv isn't passed over" with scenarios {
+  with_example(() => {
+    write_file("farm/Silage.csv", bought_silage)
+    expect run_command(two_weeks)
+      == refusal("silage.csv: found as Silage.csv, but its name must be in lower case")
+  })
+}
