@@ -1,4 +1,6 @@
 // These tests run the real main on a simulated machine.
+import file_details
+import unicode
 import server/scenarios { CommandResult, run_command, start_command, write_file }
 import ./model { Cutter, Mover, World, day_count }
 import ./model_report
@@ -810,5 +812,72 @@ test "Silage.csv isn't passed over" with scenarios {
     write_file("farm/Silage.csv", bought_silage)
     expect run_command(two_weeks)
       == refusal("silage.csv: found as Silage.csv, but its name must be in lower case")
+  })
+}
+
+// Each bit says whether one character of a file's name is a capital.
+type Capitals = Int where 0 <= it < 2048
+
+fn capitalize(name: Str, capitals: Capitals) -> Text {
+  var typed = ""
+  for at, char in name.char_list() {
+    typed.push_char(if ((capitals >> at) & 1) == 1 { unicode.upper_char(char) } else { char })
+  }
+
+  typed
+}
+
+test "in any capitals, an optional file is read or refused, and never passed over" (
+  is_cutting: Bool,
+  capitals: Capitals,
+  disk_ignores_case: Bool,
+) with scenarios {
+  wanted: Str = if is_cutting { "cutting.csv" } else { "silage.csv" }
+  found = capitalize(wanted, capitals)
+  with_example(() => {
+    scenarios.main_host().edit_disk(disk => { disk.ignores_case = disk_ignores_case })
+    if is_cutting {
+      write_file("farm/silage.csv", bought_silage)
+      write_file("farm/{found}", "month,day,cut_at_kg_ha\n1,1,2400\n")
+    } else {
+      write_file("farm/{found}", bought_silage)
+    }
+
+    output = run_command(two_weeks)
+    if found == wanted or disk_ignores_case {
+      expect output.stdout.contains("The feed lasts")
+      expect output.stdout.contains("Kg cut") == is_cutting
+    } else {
+      expect output == refusal("{wanted}: found as {found}, but its name must be in lower case")
+    }
+  })
+}
+
+test "other files are ignored, as is Silage.csv beside silage.csv" with scenarios {
+  with_example(() => {
+    plain = run_command(two_weeks)
+    expect plain.stdout.contains("1,925 kg short")
+    for name in ["Silage.csv.bak", "Silage.txt", "old Cutting.csv", "Cuttings.csv", "HERD.csv"] {
+      write_file("farm/{name}", bought_silage)
+    }
+
+    expect run_command(two_weeks) == plain
+
+    write_file("farm/Silage.csv", "")
+    write_file("farm/silage.csv", bought_silage)
+    expect run_command(two_weeks).stdout.contains("The feed lasts")
+  })
+}
+
+test "a farm whose files can be read gets its report, even if its folder can't be listed"
+    with scenarios {
+  with_example(() => {
+    plain = run_command(two_weeks)
+    scenarios.main_host().run_function(() => {
+      file_details.chmod("farm", 0o100) catch _ { panic("the folder is ours") }
+      expect io.list_names("farm") fails io.Error { reason: :denied, .. }
+    })
+
+    expect run_command(two_weeks) == plain
   })
 }
