@@ -33,7 +33,8 @@
 - A herd that isn't in any paddock yet is fed silage too.
 - Only whole kilograms of a cut are lost, so even a `loss_percent` of 100 leaves any fraction of a kilogram in store.
 - A cut late in 9999 may be ready in the year 10000, which the report shows with five digits.
-- silage.csv or cutting.csv is only absent if nothing has its name. An empty file, a folder or a broken link is refused.
+- silage.csv or cutting.csv is only absent if nothing has its name, in any capitals. An empty file, a folder or a broken link is refused.
+- `Silage.csv` is ignored beside silage.csv, and is read on a disk that ignores case. It isn't noticed in a folder that the user may read files from but not list. The same goes for `Cutting.csv`.
 - Amounts in the report are exact. They all have the fewest decimal places that show every one of them in full. The only rounding is of a residual's cover, up to the next 0.0001 kg a hectare, and of a cut's loss, down to a whole kilogram.
 - A shortfall isn't carried over: the herd needs the same the next day.
 - Growth is the same for each hectare of the farm, whether or not it's being grazed. It can't be negative, and cover has no ceiling.

@@ -5,7 +5,7 @@ import cli
 import io
 import system
 import time
-import ./farm_files { BadSheet }
+import ./farm_files { BadSheet, Sheet }
 import ./projection
 import ./report
 
@@ -31,13 +31,29 @@ Options is cli.Cli {
 const bad_input: u8 = 2
 const lost_output: u8 = 3
 
+// Whether the farm has this optional file. Fails if it only has the name in other capitals.
+fn has_sheet(folder: Path, sheet: Sheet) -> Bool {
+  wanted = sheet.file_name()
+
+  // A broken link exists, so it's refused. Reading it would only say that it's missing.
+  if io.exists("{folder}/{wanted}") { return true }
+
+  // A folder may let its files be read without letting them be listed, and is still a good farm.
+  listed = io.list_names(folder) catch io.Error { reason: :denied, .. } { return false }
+  found = listed.first_where(name => name.equals_no_case_ascii(wanted)) else return false
+  fail BadSheet {
+    sheet,
+    line: none,
+    message: "found as {found}, but its name must be in lower case",
+  }
+}
+
 fn read_farm(options: Options) -> projection.Farm {
   folder = options.farm.path()
   farm_files.read_farm(
     options.from,
     sheet => io.read_text("{folder}/{sheet.file_name()}"),
-    // A broken link exists, so it's refused. Reading it would only say that it's missing.
-    sheet => io.exists("{folder}/{sheet.file_name()}"),
+    sheet => has_sheet(folder, sheet),
   )
 }
 
