@@ -881,3 +881,77 @@ test "a farm whose files can be read gets its report, even if its folder can't b
     expect run_command(two_weeks) == plain
   })
 }
+
+test "the herd isn't moved off plenty for a mouthful" with scenarios {
+  expected = """
+    From 2027-03-01 to 2027-03-14, the herd needs 100 kg a day.
+    The grass lasts, with no shortfall.
+
+    Moves
+    Date        From  To    Kg to eat
+    2027-03-01  -     Home      2,000
+
+    Shortfalls
+    None.
+
+    Grass, in kg
+    Paddock  Starting  Grown  Eaten  Remaining  Residual
+    Home        3,500      0  1,400      2,100     1,500
+    Mill        1,501      0      0      1,501     1,500
+    Total       5,001      0  1,400      3,601     3,000
+
+    """
+  with_farm(() => {
+    output = run_on(
+      "--from 2027-03-01 --to 2027-03-14 --max-stay 3",
+      paddocks: "Home,1,3500,4,\nMill,1,1501,4,",
+      growth: 0,
+      rest: 30,
+    )
+    expect output == CommandResult { stdout: expected }
+  })
+}
+
+test "the herd is moved on once a paddock has grown a day's need, not counting silage"
+    with scenarios {
+  expected = """
+    From 2027-03-01 to 2027-03-07, the herd needs 100 kg a day.
+    The feed lasts, with no shortfall.
+
+    Moves
+    Date        From  To    Kg to eat
+    2027-03-01  -     Home      2,010
+    2027-03-06  Home  Mill        100
+
+    Cuts
+    None.
+
+    Silage fed
+    From        To          Kg fed
+    2027-03-07  2027-03-07      90
+
+    Shortfalls
+    None.
+
+    Grass, in kg
+    Paddock  Starting  Grown  Eaten  Cut  Remaining  Residual
+    Home        3,500     70    500    0      3,070     1,500
+    Mill        1,540     70    110    0      1,500     1,500
+    Total       5,040    140    610    0      4,570     3,000
+
+    Silage, in kg
+    Starting  Cut  Lost  Fed  Remaining
+         500    0     0   90        410
+
+    """
+  with_farm(() => {
+    output = run_on(
+      "--from 2027-03-01 --to 2027-03-07 --max-stay 3",
+      paddocks: "Home,1,3500,4,\nMill,1,1540,4,",
+      growth: 10,
+      rest: 30,
+      silage: "500,20,5",
+    )
+    expect output == CommandResult { stdout: expected }
+  })
+}
