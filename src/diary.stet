@@ -62,6 +62,7 @@ pub spec fn Day.feeds_the_herd(self, farm: Farm) -> Bool {
     and @has_true_moves()
     and @has_best_moves(farm)
     and @has_no_needless_move(farm)
+    and @has_no_starving_move(farm)
     and @has_no_overstay(farm)
 }
 
@@ -168,6 +169,17 @@ pub spec fn Day.has_no_needless_move(self, farm: Farm) -> Bool {
       and move.to < @evening.size
       and (@evening[move.to].eaten > @morning[move.to].eaten
         or (is_moved_on and farm.daily_need == 0))
+  }
+}
+
+// **No starving move.** Whenever the herd leaves grass above the residual behind, the paddock that
+// it goes to gives it all that it needs that day.
+pub spec fn Day.has_no_starving_move(self, farm: Farm) -> Bool {
+  @evening.size == @morning.size and every move in @moves {
+    move.from is not some(from)
+      or (from < @evening.size and @evening[from].grass <= @evening[from].residual)
+      or (move.to < @evening.size
+        and @evening[move.to].eaten - @morning[move.to].eaten == farm.daily_need)
   }
 }
 

@@ -261,6 +261,7 @@ fn Projection.feed_herd(edit self) {
     invariant @day_since(old self).has_true_moves()
     invariant @day_since(old self).has_best_moves(@farm)
     invariant @day_since(old self).has_no_needless_move(@farm)
+    invariant @day_since(old self).has_no_starving_move(@farm)
     invariant @day_since(old self).has_no_overstay(@farm)
     invariant @herd_in == @day_since(old self).slept_in()
 
