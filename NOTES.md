@@ -1,7 +1,7 @@
 # Notes
 
 ## Open questions
-- Should `--max-stay` move the herd to a paddock that can't feed it for a day? Today it does, as for any move. The grass left behind is then resting, so the herd can go short, or be fed silage, where staying would have fed it.
+None.
 
 ## Rules that must always hold
 1. Neither grazing nor cutting takes a paddock below its residual.
@@ -17,12 +17,13 @@
 11. Silage is only fed when there's no grass that the herd may eat.
 12. The herd never leaves grass above the residual behind before it has had its `--max-stay` days in that paddock. Without the option, it never does.
 13. Two names that differ only in the kind or number of spaces, tabs or line breaks between their words are one paddock.
+14. The herd never leaves grass above the residual behind for a paddock that can't feed it that day.
 
 ## Other rules
 - The herd doesn't move every day. It stays until its paddock is down to the residual, and moves then, partway through the day.
 - With `--max-stay DAYS`, from 1 to 365, it also moves on the morning after its last day, once the grass has grown and before it eats. The day that it arrives is its first, and so is the projection's first day with `--start-in`. Every move starts a new count.
-- Rules 1 and 2 outrank `--max-stay`. If no other paddock is rested and has grass above its residual, the herd stays and grazes on, and moves on the first morning that one does.
-- A day counts toward `--max-stay` whether or not the herd grazes. So even a herd that needs nothing is moved on, if it's in a paddock.
+- Rules 1, 2 and 14 outrank `--max-stay`. If no other paddock is rested and has a whole day's need above its residual, the herd stays and grazes on. It moves on the first morning that one does, or when it runs out.
+- A day counts toward `--max-stay` whether or not the herd grazes. So even a herd that needs nothing is moved on, if it's in a paddock and another that's rested has some grass above its residual.
 - A rest is counted in whole empty days, so the day that it begins and the day of return aren't days of rest.
 - A herd with nowhere to go stays where it is, and eats each day's regrowth above the residual. That paddock's rest only begins when the herd leaves it.
 - `--start-in` may name a paddock that isn't rested. The herd grazes there from the first day, and that isn't counted as a return.
@@ -39,7 +40,7 @@
 - A shortfall isn't carried over: the herd needs the same the next day.
 - Growth is the same for each hectare of the farm, whether or not it's being grazed. It can't be negative, and cover has no ceiling.
 - A paddock may start below its residual. It isn't grazed until it has grown past it.
-- Any grass above the residual is worth a move, however little.
+- To a herd that has run out and is still hungry, any grass above the residual is worth a move, however little.
 - A season that starts on 29 February starts on 1 March in other years, unless another is listed for that day. Seasons may be listed in any order, but two in one table can't start on the same day.
 - An area, a cover, a height, a rate, an appetite, a count or `store_kg` is at most 10,000,000, which keeps the exact totals from overflowing. So is the cover that a residual converts to. None may be negative, and an area can't be 0.
 - Every file needs a row, and all of its columns, even `last_grazed` and `cut_at_kg_ha`, so that a misspelled heading can't drop a rest or a cut. `last_grazed` can't be after the first day.

@@ -184,10 +184,12 @@ pub spec fn Day.has_no_starving_move(self, farm: Farm) -> Bool {
 }
 
 // **No overstay.** A herd that has had its days leaves before it eats, if any other paddock is
-// eligible that morning.
+// eligible that morning, and has a whole day's need above its residual.
 pub spec fn Day.has_no_overstay(self, farm: Farm) -> Bool {
   @woke_in is not some(here) or not @has_had_its_days(farm) or every at, paddock in @morning {
-    if at != here and rotation.is_eligible(paddock, @date, seasons.on(farm.rest, @date).value) {
+    if at != here
+        and rotation.is_eligible(paddock, @date, seasons.on(farm.rest, @date).value)
+        and paddock.grass - paddock.residual >= farm.daily_need {
       not @moves.is_empty()
         and here < @morning.size
         and here < @evening.size

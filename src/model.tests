@@ -194,6 +194,7 @@ pub fn World.expected(self) -> Outcome? {
 
       var best: Int? = none, most: i128 = 0
       for i in 0..@fields.size {
+        if must_leave and grass[i].spare() < need { continue }
         if herd_in != i and rested[i] >= look_up(@rest, date).whole and grass[i].spare() > most {
           best = i
           most = grass[i].spare()

@@ -248,8 +248,13 @@ fn Projection.feed_herd(edit self) {
   claim @today == old @today and @farm == old @farm and @store.cuts == old @store.cuts
   claim terminates
 
-  // If its stay is over but there's nowhere to go, it grazes on, and looks again tomorrow.
-  if @is_stay_over() and @next_paddock() is some(fresh) { @move_herd(fresh) }
+  // If its stay is over but no other paddock can feed it today, it grazes on, and looks again
+  // tomorrow.
+  if @is_stay_over()
+      and @next_paddock() is some(fresh)
+      and @paddocks[fresh].feed() >= @farm.daily_need {
+    @move_herd(fresh)
+  }
 
   var hunger = @graze(@farm.daily_need)
   while hunger > 0 {

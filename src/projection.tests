@@ -175,11 +175,22 @@ test "days on silage count, and a herd that's overdue leaves its regrowth uneate
   expect projection.route() == [(1, 0), (4, 1)] and projection.kg_eaten() == [120, 100]
 }
 
-test "a herd that's moved on may run out and move again that day, but not back" {
-  farm = farm_of([field(5000), field(30), field(20)], rest: 0).staying(1)
+test "a herd isn't moved on unless one paddock has a whole day's need" {
+  farm = farm_of([field(5000), field(each(30, 99.9999)), field(20)], rest: 0).staying(1)
   projection = project(farm, march(1), march(3))
-  expect projection.route() == [(1, 0), (2, 1), (2, 2), (3, 0)]
-  expect projection.shortfalls == [short(2, 50)]
+  expect projection.route() == [(1, 0)] and projection.shortfalls.is_empty()
+}
+
+test "exactly a day's need is enough to be moved on for" {
+  projection = project(farm_of([field(5000), field(100)]).staying(1), march(1), march(2))
+  expect projection.route() == [(1, 0), (2, 1)] and projection.shortfalls.is_empty()
+}
+
+test "a herd that's overdue eats its paddock bare, and then moves for any grass at all" {
+  farm = farm_of([field(140), field(30), field(20)], rest: 0).staying(1)
+  projection = project(farm, march(1), march(2))
+  expect projection.route() == [(1, 0), (2, 1), (2, 2)] and projection.kg_eaten() == [140, 30, 20]
+  expect projection.shortfalls == [short(2, 10)]
 }
 
 test "a herd that needs nothing is moved on too, but not brought in" {
