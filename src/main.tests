@@ -1,6 +1,5 @@
-// These tests run the real main on a simulated machine.
-import file_details
-import unicode
+// Runs the real main on a simulated machine. This file sets up farms, and tests the command as a
+// whole. The tests of each rule are in end_to_end/, by subject.
 import server/scenarios { CommandResult, run_command, start_command, write_file }
 import ./model { Cutter, Mover, World, day_count }
 import ./model_report
@@ -51,7 +50,7 @@ pub const small_farm = TestFarm {
 pub const three_days = "farm --from 2027-03-01 --to 2027-03-03"
 
 // The farm in example/. It's 1,925 kg short over `two_weeks`.
-const example_farm = TestFarm {
+pub const example_farm = TestFarm {
   paddocks: """
     Home,2.5,2300,4,
     River,3,2150,4,2027-02-10
@@ -64,7 +63,7 @@ const example_farm = TestFarm {
   herd: "Cows,30,15\nHeifers,8,9.5\nBull,1,18",
 }
 
-const two_weeks = "farm --from 2027-03-01 --to 2027-03-14"
+pub const two_weeks = "farm --from 2027-03-01 --to 2027-03-14"
 
 pub fn refusal(message: Str) -> CommandResult {
   CommandResult { exit_code: 2, stderr: "grazing: {message}\n" }
@@ -94,6 +93,14 @@ test "a farm's files become a report" with scenarios {
     """
   with_farm(small_farm, () => {
     expect run_command(three_days) == CommandResult { stdout: expected }
+  })
+}
+
+test "a reader that goes away ends the tool with 141" with scenarios {
+  with_farm(small_farm, () => {
+    process = start_command(three_days)
+    process.close_output()
+    expect process.wait_for_exit(1m) == 141
   })
 }
 
@@ -128,242 +135,4 @@ test "so is the report on a farm that lives on its own silage" (cutter: Cutter) 
 
 test "so is the report on a farm that moves the herd on" (mover: Mover) with scenarios {
   check_report(mover.world())
-}
-
-test "a paddock can't be listed twice by a name that only looks the same" with scenarios {
-  twin = each("Long Acre\u{200e}", "Long\u{a0}Acre", "Long Acre\u{200b}")
-  farm = TestFarm { ..small_farm, paddocks: "{twin},1,1700,4,\nLong Acre,1,1700,4," }
-  with_farm(farm, () => {
-    expect run_command(three_days)
-      == refusal("paddocks.csv, line 3: there's already a paddock called Long Acre")
-  })
-}
-
-test "a paddock can't be called what the report calls a total, or no paddock" with scenarios {
-  name = each("Total", "TOTAL", "-")
-  reason: Str = if name == "-" { "the report uses" } else { "marks a row of totals" }
-  farm = TestFarm { ..small_farm, paddocks: "Top,1,1700,4,\n{name},1,1700,4," }
-  with_farm(farm, () => {
-    expect run_command(three_days)
-      == refusal("paddocks.csv, line 3: name: can't be {name}, which {reason}")
-  })
-}
-
-test "the herd can start in a paddock whose name has an invisible mark" with scenarios {
-  farm = TestFarm { ..small_farm, paddocks: "Top\u{200e},1,2000,4," }
-  with_farm(farm, () => {
-    expect run_command("{three_days} --start-in Top").stdout.contains("Moves\nNone.\n")
-  })
-}
-
-test "a bad file is named, and nothing is projected" with scenarios {
-  with_farm(small_farm, () => {
-    expect run_command("nowhere --from 2027-03-01 --to 2027-03-03")
-      == refusal("nowhere/conversion.csv: no such file or folder")
-
-    write_file("farm/rest.csv", "month,day,rest_days\n")
-    expect run_command(three_days) == refusal("rest.csv: there are no rows")
-
-    write_file("farm/herd.csv", "name,count,appetite_kg\n\nCows,5,-16\n")
-    expect run_command(three_days)
-      == refusal("herd.csv, line 3: appetite_kg: must be 0 to 10000000")
-  })
-}
-
-test "a file that isn't UTF-8 is refused" with scenarios {
-  with_farm(small_farm, () => {
-    write_file("farm/herd.csv", concat(["name,count,appetite_kg\nG", [0xe9], "nisses,5,16\n"]))
-    expect run_command(three_days) == refusal("farm/herd.csv: it isn't UTF-8 text")
-  })
-}
-
-test "cutting.csv is refused without silage.csv" with scenarios {
-  with_farm(small_farm, () => {
-    write_file("farm/cutting.csv", each("month,day,cut_at_kg_ha\n1,1,3000\n", ""))
-    expect run_command(three_days)
-      == refusal("cutting.csv: there's no silage.csv to store the cuts")
-  })
-}
-
-test "an optional file that's faulty or unreadable isn't treated as absent" with scenarios {
-  (name, column) = each(("silage.csv", "store_kg"), ("cutting.csv", "month"))
-  with_farm(small_farm, () => {
-    write_file("farm/silage.csv", "store_kg,loss_percent,wait_days\n0,0,0\n")
-    write_file("farm/{name}", "")
-    expect run_command(three_days) == refusal("{name}: there's no column called {column}")
-
-    write_file("farm/{name}", concat([[0xe9]]))
-    expect run_command(three_days) == refusal("farm/{name}: it isn't UTF-8 text")
-
-    scenarios.main_host().edit_disk(disk => { disk.denied = ["farm/{name}"] })
-    expect run_command(three_days) == refusal("farm/{name}: access is denied")
-  })
-}
-
-test "a paddock can't have been left during the projection" with scenarios {
-  farm = TestFarm { ..small_farm, paddocks: "Top,1,1600,4,2027-03-02" }
-  with_farm(farm, () => {
-    expect run_command(three_days)
-      == refusal("paddocks.csv, line 2: last_grazed: can't be after the first day, 2027-03-01")
-  })
-}
-
-test "a reader that goes away ends the tool with 141" with scenarios {
-  with_farm(small_farm, () => {
-    process = start_command(three_days)
-    process.close_output()
-    expect process.wait_for_exit(1m) == 141
-  })
-}
-
-test "a loss can't be more than the whole cut" with scenarios {
-  farm = TestFarm { paddocks: "Home,1,1700,4,", growth: "1,1,0", rest: "1,1,5", silage: "0,101,5" }
-  with_farm(farm, () => {
-    expect run_command("farm --from 2027-03-01 --to 2027-03-03")
-      == refusal("silage.csv, line 2: loss_percent: must be 0 to 100")
-  })
-}
-
-test "a tab between its words doesn't make a second paddock" with scenarios {
-  farm = TestFarm { ..example_farm, paddocks: "Top Field,1,3000,4,\n\"Top\tField\",1,3000,4," }
-  with_farm(farm, () => {
-    expect run_command(two_weeks)
-      == refusal("paddocks.csv, line 3: there's already a paddock called Top Field")
-  })
-}
-
-test "a line break in a name is a space, in --start-in and in the report" with scenarios {
-  farm = TestFarm {
-    ..example_farm,
-    paddocks: "\"Top\r\nField\",1,3000,4,\nTotal Acre,1,2800,4,",
-    herd_columns: "name,count,appetite_kg,,",
-    herd: "Cows,20,15,,\nCows,10,15, ,\n,1,18,,",
-  }
-
-  expected = """
-    From 2027-03-01 to 2027-03-05, the herd needs 468 kg a day.
-    The grass lasts, with no shortfall.
-
-    Moves
-    Date        From       To          Kg to eat
-    2027-03-04  Top Field  Total Acre      1,388
-
-    Shortfalls
-    None.
-
-    Grass, in kg
-    Paddock     Starting  Grown  Eaten  Remaining  Residual
-    Top Field      3,000    110  1,588      1,522     1,500
-    Total Acre     2,800    110    752      2,158     1,500
-    Total          5,800    220  2,340      3,680     3,000
-
-    """
-  with_farm(farm, () => {
-    start_in = "farm --from 2027-03-01 --to 2027-03-05 --start-in"
-    expect run_command("{start_in} 'Top{each(" ", "\t", "\n")}Field'")
-      == CommandResult { stdout: expected }
-    expect run_command("{start_in} TopField")
-      == refusal("--start-in: there's no paddock called TopField")
-  })
-}
-
-test "a row of totals isn't taken for a paddock" with scenarios {
-  farm = TestFarm { ..example_farm, paddocks: "{example_farm.paddocks}\nTotals,11,2150,4," }
-  with_farm(farm, () => {
-    expect run_command(two_weeks)
-      == refusal("paddocks.csv, line 6: name: can't be Totals, which marks a row of totals")
-  })
-}
-
-test "a row of totals isn't taken for more animals" with scenarios {
-  farm = TestFarm { ..example_farm, herd: "{example_farm.herd}\nTotal,39,42.5" }
-  with_farm(farm, () => {
-    expect run_command(two_weeks)
-      == refusal("herd.csv, line 5: name: can't be Total, which marks a row of totals")
-  })
-}
-
-test "a comma inside a number can't push a figure under a blank heading" with scenarios {
-  farm = TestFarm { ..example_farm, herd_columns: "count,appetite_kg,", herd: "1,200,15" }
-  with_farm(farm, () => {
-    expect run_command(two_weeks)
-      == refusal("herd.csv, line 2: column 3 has no heading, so its cell must be blank")
-  })
-}
-
-const bought_silage = "store_kg,loss_percent,wait_days\n5000,20,42\n"
-
-test "Silage.csv isn't passed over" with scenarios {
-  with_farm(example_farm, () => {
-    write_file("farm/Silage.csv", bought_silage)
-    expect run_command(two_weeks)
-      == refusal("silage.csv: found as Silage.csv, but its name must be in lower case")
-  })
-}
-
-// Each bit says whether one character of a file's name is a capital.
-type Capitals = Int where 0 <= it < 2048
-
-fn capitalize(name: Str, capitals: Capitals) -> Text {
-  var typed = ""
-  for at, char in name.char_list() {
-    typed.push_char(if ((capitals >> at) & 1) == 1 { unicode.upper_char(char) } else { char })
-  }
-
-  typed
-}
-
-test "in any capitals, an optional file is read or refused, and never passed over" (
-  is_cutting: Bool,
-  capitals: Capitals,
-  disk_ignores_case: Bool,
-) with scenarios {
-  wanted: Str = if is_cutting { "cutting.csv" } else { "silage.csv" }
-  found = capitalize(wanted, capitals)
-  with_farm(example_farm, () => {
-    scenarios.main_host().edit_disk(disk => { disk.ignores_case = disk_ignores_case })
-    if is_cutting {
-      write_file("farm/silage.csv", bought_silage)
-      write_file("farm/{found}", "month,day,cut_at_kg_ha\n1,1,2400\n")
-    } else {
-      write_file("farm/{found}", bought_silage)
-    }
-
-    output = run_command(two_weeks)
-    if found == wanted or disk_ignores_case {
-      expect output.stdout.contains("The feed lasts")
-      expect output.stdout.contains("Kg cut") == is_cutting
-    } else {
-      expect output == refusal("{wanted}: found as {found}, but its name must be in lower case")
-    }
-  })
-}
-
-test "other files are ignored, as is Silage.csv beside silage.csv" with scenarios {
-  with_farm(example_farm, () => {
-    plain = run_command(two_weeks)
-    expect plain.stdout.contains("1,925 kg short")
-    for name in ["Silage.csv.bak", "Silage.txt", "old Cutting.csv", "Cuttings.csv", "HERD.csv"] {
-      write_file("farm/{name}", bought_silage)
-    }
-
-    expect run_command(two_weeks) == plain
-
-    write_file("farm/Silage.csv", "")
-    write_file("farm/silage.csv", bought_silage)
-    expect run_command(two_weeks).stdout.contains("The feed lasts")
-  })
-}
-
-test "a farm whose files can be read gets its report, even if its folder can't be listed"
-    with scenarios {
-  with_farm(example_farm, () => {
-    plain = run_command(two_weeks)
-    scenarios.main_host().run_function(() => {
-      file_details.chmod("farm", 0o100) catch _ { panic("the folder is ours") }
-      expect io.list_names("farm") fails io.Error { reason: :denied, .. }
-    })
-
-    expect run_command(two_weeks) == plain
-  })
 }
