@@ -96,6 +96,40 @@ test "a farm's files become a report" with scenarios {
   })
 }
 
+test "files that are as untidy as a spreadsheet leaves them still become a report" with scenarios {
+  farm = TestFarm {
+    paddocks: "\"Mill, east\",1,1750,4,",
+    growth: "1,1,0",
+    rest: "1,1,20",
+    herd_columns: "\u{feff}Notes, Appetite_kg ,COUNT\r",
+    herd: "in calf, 10 , 10\r\n,,\r\n\r",
+  }
+
+  expected = """
+    From 2027-03-01 to 2027-03-03, the herd needs 100 kg a day.
+    The grass first runs short on 2027-03-03. In all, it's 50 kg short over 1 day.
+
+    Moves
+    Date        From  To          Kg to eat
+    2027-03-01  -     Mill, east        250
+
+    Shortfalls
+    Date        Kg short
+    2027-03-03        50
+    Total             50
+
+    Grass, in kg
+    Paddock     Starting  Grown  Eaten  Remaining  Residual
+    Mill, east     1,750      0    250      1,500     1,500
+    Total          1,750      0    250      1,500     1,500
+
+    """
+  with_farm(farm, () => {
+    expect run_command("farm --from 2027-03-01 --to 2027-03-03")
+      == CommandResult { stdout: expected }
+  })
+}
+
 test "a reader that goes away ends the tool with 141" with scenarios {
   with_farm(small_farm, () => {
     process = start_command(three_days)

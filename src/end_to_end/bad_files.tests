@@ -24,7 +24,10 @@ test "a file that isn't UTF-8 is refused" with scenarios {
 }
 
 test "a paddock can't have been left during the projection" with scenarios {
-  farm = TestFarm { ..small_farm, paddocks: "Top,1,1600,4,2027-03-02" }
+  farm = each(
+    TestFarm { ..small_farm, paddocks: "Top,1,1600,4,2027-03-02" },
+    TestFarm { paddocks: "Home,1,2000,4,2027-03-02", growth: "1,1,0", rest: "1,1,20" },
+  )
   with_farm(farm, () => {
     expect run_command(three_days)
       == refusal("paddocks.csv, line 2: last_grazed: can't be after the first day, 2027-03-01")

@@ -133,6 +133,38 @@ test "a stay that's never reached changes nothing" with scenarios {
   })
 }
 
+test "the herd stays past its days until another paddock is rested" with scenarios {
+  farm = TestFarm {
+    paddocks: "Home,1,2500,4,\nMill,1,4000,4,2027-02-28",
+    growth: "1,1,0",
+    rest: "1,1,5",
+  }
+
+  expected = """
+    From 2027-03-01 to 2027-03-08, the herd needs 100 kg a day.
+    The grass lasts, with no shortfall.
+
+    Moves
+    Date        From  To    Kg to eat
+    2027-03-01  -     Home      1,000
+    2027-03-06  Home  Mill      2,500
+
+    Shortfalls
+    None.
+
+    Grass, in kg
+    Paddock  Starting  Grown  Eaten  Remaining  Residual
+    Home        2,500      0    500      2,000     1,500
+    Mill        4,000      0    300      3,700     1,500
+    Total       6,500      0    800      5,700     3,000
+
+    """
+  with_farm(farm, () => {
+    expect run_command("farm --from 2027-03-01 --to 2027-03-08 --max-stay 2")
+      == CommandResult { stdout: expected }
+  })
+}
+
 test "the herd isn't moved off plenty for a mouthful" with scenarios {
   farm = TestFarm { paddocks: "Home,1,3500,4,\nMill,1,1501,4,", growth: "1,1,0", rest: "1,1,30" }
   expected = """

@@ -256,3 +256,46 @@ test "a cut's fraction of a kilogram is kept, and can be fed the next day" with 
       == CommandResult { stdout: expected }
   })
 }
+
+test "even a loss of 100% leaves a cut's fraction of a kilogram in store" with scenarios {
+  farm = TestFarm {
+    paddocks: "Home,1,2000,4,\nMill,0.5,3001,4,",
+    growth: "1,1,0",
+    rest: "1,1,20",
+    silage: "0,100,0",
+    cutting: "1,1,3000",
+  }
+
+  expected = """
+    From 9999-12-30 to 9999-12-30, the herd needs 100.0 kg a day.
+    The feed lasts, with no shortfall.
+
+    Moves
+    None.
+
+    Cuts
+    Date        Paddock  Ready       Kg cut  Kg lost
+    9999-12-30  Mill     9999-12-31   750.5    750.0
+
+    Silage fed
+    None.
+
+    Shortfalls
+    None.
+
+    Grass, in kg
+    Paddock  Starting  Grown  Eaten    Cut  Remaining  Residual
+    Home      2,000.0    0.0  100.0    0.0    1,900.0   1,500.0
+    Mill      1,500.5    0.0    0.0  750.5      750.0     750.0
+    Total     3,500.5    0.0  100.0  750.5    2,650.0   2,250.0
+
+    Silage, in kg
+    Starting    Cut   Lost  Fed  Remaining
+         0.0  750.5  750.0  0.0        0.5
+
+    """
+  with_farm(farm, () => {
+    expect run_command("farm --from 9999-12-30 --to 9999-12-30 --start-in Home")
+      == CommandResult { stdout: expected }
+  })
+}
