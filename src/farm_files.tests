@@ -1,5 +1,5 @@
-import unicode
 import ./amounts { kilogram }
+import ./helpers { capitalize }
 
 const first_day = Date { year: 2027, month: 3, day: 1 }
 
@@ -188,14 +188,7 @@ table Padding    | text: Str {
 data Typing { capitals: u16, before: Padding, between: Padding, after: Padding }
 
 fn Typing.of(self, name: Str) -> Text {
-  var typed = ""
-  for at, char in name.char_list() {
-    typed.push_char(
-      if ((@capitals >> (at % 16)) & 1) == 1 { unicode.upper_char(char) } else { char }
-    )
-    if char == ' ' { typed.add(@between.text) }
-  }
-
+  typed = capitalize(name, @capitals).replace(" ", " {@between.text}")
   "{@before.text}{typed}{@after.text}"
 }
 

@@ -1,4 +1,5 @@
 import ./amounts { kilogram }
+import ./helpers { march }
 
 test "grazing stops at the residual" {
   var paddock = Paddock("Top", 2, cover: 1600, residual_cover: 1500)
@@ -17,8 +18,6 @@ test "a paddock that starts below its residual has to grow past it first" {
   paddock.grow(30)
   expect paddock.graze(100 * kilogram) == 20 * kilogram
 }
-
-fn march(day: Int) -> Date { Date.of(2027, 3, day) else panic("that's a date") }
 
 test "a rest is counted in whole days without the herd" {
   var paddock = Paddock("Top", 2, cover: 1600, residual_cover: 1500)

@@ -1,8 +1,7 @@
 import ./amounts { kilogram }
+import ./helpers { march }
 import ./seasons { MonthDay, Season }
 import ./silage { Meal }
-
-fn march(day: Int) -> Date { Date.of(2027, 3, day) else panic("that's a date") }
 
 fn from_march<T: Plain>(day: time.Day, value: T) -> Season<T> {
   Season { starts: MonthDay { month: 3, day }, value }

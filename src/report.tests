@@ -1,9 +1,8 @@
 import ./amounts { Figure }
+import ./helpers { march }
 import ./projection { Farm, project }
 import ./seasons { MonthDay, Season }
 import ./silage { Silage }
-
-fn march(day: Int) -> time.Date { time.Date.of(2027, 3, day) else panic("that's a date") }
 
 // The herd needs 100 kg a day, and the grass grows by 10 kg a hectare.
 fn report_on(

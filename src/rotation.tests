@@ -1,4 +1,4 @@
-fn march(day: Int) -> Date { Date.of(2027, 3, day) else panic("that's a date") }
+import ./helpers { march }
 
 test "the most to eat is the weight above the residual, and not the highest cover" {
   tall = Paddock("Tall", 1, cover: 3000, residual_cover: 1500)

@@ -1,8 +1,8 @@
 // When silage.csv and cutting.csv are read, refused or taken to be absent.
 import file_details
 import io
-import unicode
 import server/scenarios { run_command, write_file }
+import ../helpers { capitalize }
 import ../main { example_farm, refusal, small_farm, three_days, two_weeks, with_farm }
 
 const bought_silage = "store_kg,loss_percent,wait_days\n5000,20,42\n"
@@ -38,21 +38,9 @@ test "Silage.csv isn't passed over" with scenarios {
   })
 }
 
-// Each bit says whether one character of a file's name is a capital.
-type Capitals = Int where 0 <= it < 2048
-
-fn capitalize(name: Str, capitals: Capitals) -> Text {
-  var typed = ""
-  for at, char in name.char_list() {
-    typed.push_char(if ((capitals >> at) & 1) == 1 { unicode.upper_char(char) } else { char })
-  }
-
-  typed
-}
-
 test "in any capitals, an optional file is read or refused, and never passed over" (
   is_cutting: Bool,
-  capitals: Capitals,
+  capitals: u16,
   disk_ignores_case: Bool,
 ) with scenarios {
   wanted: Str = if is_cutting { "cutting.csv" } else { "silage.csv" }
