@@ -159,14 +159,17 @@ fn check_report(world: World) {
   })
 }
 
-test "the report on any farm is the model's, and it balances" (world: World) with scenarios {
+test "the report balances and matches the model on any farm" (world: World) with scenarios {
   check_report(world)
 }
 
-test "so is the report on a farm that lives on its own silage" (cutter: Cutter) with scenarios {
-  check_report(cutter.world())
+test "the report balances and matches the model on a farm that lives on its own silage" (
+  cutter: Cutter,
+) with scenarios {
+  check_report(cutter.living_on_its_cuts())
 }
 
-test "so is the report on a farm that moves the herd on" (mover: Mover) with scenarios {
+test "the report balances and matches the model on a farm that moves the herd on" (mover: Mover)
+    with scenarios {
   check_report(mover.world())
 }

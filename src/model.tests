@@ -366,40 +366,36 @@ fn whole(number: Small) -> Quantity { Quantity { whole: number } }
 // Covers and residuals then both go up in tens.
 const ten_per_cm = Stick { per_cm: whole(5), base: whole(0), is_base_negative: false }
 
-test "a projection of a farm's files matches a plain model" (world: World) { world.check() }
-
-test "it matches in round numbers too, where ties are commonest" (world: World) {
-  World { ..world, stick: ten_per_cm, places: 0, is_vast: false }.check()
+fn World.in_round_numbers(self) -> World {
+  World { ..self, stick: ten_per_cm, places: 0, is_vast: false }
 }
 
-// A world that's likely to cut grass and then feed it, which few others do: it has a cutting table,
-// nothing in store at first, and a herd in one group.
+test "a projection matches the model on any farm" (world: World) { world.check() }
+
+test "a projection matches the model in round numbers, where ties are commonest" (world: World) {
+  world.in_round_numbers().check()
+}
+
+// A world that always has a pit and a cutting table.
 pub data Cutter { base: World, pit: Pit, cutting: Few<Row<Quantity?>>, is_round: Bool }
 
-pub fn Cutter.world(self) -> World {
-  pit = Pit { ..@pit, starting: whole(0) }
-  world = World { ..@base, herd: [@base.herd[0]], pit, cutting: @cutting }
-  if @is_round {
-    World { ..world, stick: ten_per_cm, places: 0, is_vast: false }
-  } else {
-    world
-  }
+fn Cutter.world(self) -> World {
+  world = World { ..@base, pit: @pit, cutting: @cutting }
+  if @is_round { world.in_round_numbers() } else { world }
 }
 
-test "it matches on farms that live on their own silage" (cutter: Cutter) { cutter.world().check() }
+// This world is likely to feed what it cuts, which few others do: it has nothing in store at first,
+// and a herd in one group.
+pub fn Cutter.living_on_its_cuts(self) -> World {
+  World { ..@world(), herd: [@base.herd[0]], pit: Pit { ..@pit, starting: whole(0) } }
+}
 
-test "it matches on farms that all cut silage" (
-  world: World,
-  pit: Pit,
-  cutting: Few<Row<Quantity?>>,
-  is_round: Bool,
-) {
-  cutter = World { ..world, pit, cutting }
-  if is_round {
-    World { ..cutter, stick: ten_per_cm, places: 0, is_vast: false }.check()
-  } else {
-    cutter.check()
-  }
+test "a projection matches the model on a farm that cuts silage" (cutter: Cutter) {
+  cutter.world().check()
+}
+
+test "a projection matches the model on a farm that lives on its own silage" (cutter: Cutter) {
+  cutter.living_on_its_cuts().check()
 }
 
 // A world whose herd is likely to be moved on with grass left: it has a stay, and one animal.
@@ -409,7 +405,9 @@ pub fn Mover.world(self) -> World {
   World { ..@base, herd: [Group { count: 1, appetite: @appetite }], max_stay: @max_stay }
 }
 
-test "it matches on farms that move the herd on" (mover: Mover) { mover.world().check() }
+test "a projection matches the model on a farm that moves the herd on" (mover: Mover) {
+  mover.world().check()
+}
 
 test "a season that starts on 29 February is still in force the next January" {
   world = World {

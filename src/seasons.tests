@@ -25,7 +25,7 @@ test "a season that starts on 29 February starts on 1 March in other years" {
   expect value_on(seasons, "2027-03-01") == 2
 }
 
-test "in those years, it gives way to a season that's listed for 1 March" {
+test "in a year with no 29 February, that day's season gives way to one listed for 1 March" {
   seasons: Seasons<Int> = [season(2, 29, 1), season(3, 1, 2)]
   expect value_on(seasons, "2028-02-29") == 1
   expect value_on(seasons, "2027-03-01") == 2 and value_on(seasons, "2027-02-28") == 2
