@@ -146,104 +146,155 @@ fn World.opening_balance(self, field: Field) -> Balance? {
 
 fn World.starting_silage(self, pit: Pit) -> i128 { i128(@kg(pit.starting, 100)) * one }
 
-// Takes up to this much from the batches that are ready, and returns what it took.
-fn take_silage(edit batches: List<Batch>, date: Date, wanted: i128) -> i128 {
-  var taken: i128 = 0
-  for edit batch in batches {
-    if batch.ready > date { continue }
-    share = min(batch.left, wanted - taken)
-    batch.left -= share
-    taken += share
-  }
-
-  taken
+// A world partway through its run.
+data Model {
+  world: World,
+  day: Int = 0,
+  herd_in: Int?,
+  days_here: Int = 0,  // The days that the herd has finished in its field.
+  rested: List<Int>,   // Each field's whole days of rest. It's -1 on the day that a rest begins.
+  batches: List<Batch> = [],
+  outcome: Outcome,
 }
 
 // Returns none if the farm has to be refused.
 pub fn World.expected(self) -> Outcome? {
+  var model = try @first_morning()
+  while model.day < day_count {
+    model.grow()
+    model.move_on_if_due()
+    hunger = model.graze()
+    short = hunger - model.feed_silage(hunger)
+    if short > 0 { model.outcome.shortfalls.push((model.date(), short)) }
+    model.mow()
+    model.end_day()
+  }
+
+  Outcome { ..model.outcome, stock: model.stock() }
+}
+
+fn World.first_morning(self) -> Model? {
   need = @herd.sum(group => i128(@scaled(group.count)) * one * @kg(group.appetite))
-  var outcome = Outcome { need }, herd_in = @first_field(), grass = List<Balance>()
-  for field in @fields { grass.push(try @opening_balance(field)) }
+  var model = Model {
+    world: self,
+    herd_in: @first_field(),
+    rested: @fields.map(field => (field.days_since_grazed else 1000) - 1),
+    outcome: Outcome { need },
+  }
 
-  // The whole days for which each paddock has stood empty. It's -1 on the day that the herd leaves.
-  var rested: List<Int> = @fields.map(field => (field.days_since_grazed else 1000) - 1)
-  var days_here = 0  // The days that the herd has finished in its paddock.
-  var batches = List<Batch>()
+  for field in @fields { model.outcome.balances.push(try @opening_balance(field)) }
   if @pit is some(pit) {
-    batches.push(Batch { ready: @date(0), left: @starting_silage(pit) })
+    model.batches.push(Batch { ready: @date(0), left: @starting_silage(pit) })
   }
 
-  for day in 0..day_count {
-    date = @date(day)
-    for i, field in @fields {
-      growth = i128(@area(field)) * @kg(look_up(@growth, date))
-      grass[i].grown += growth
-      grass[i].remaining += growth
-    }
+  model
+}
 
-    var wanted = need
-    var must_leave = herd_in is not none and @max_stay is some(days) and days_here >= days
-    while must_leave or wanted > 0 {
-      if not must_leave and herd_in is some(here) and grass[here].spare() > 0 {
-        meal = min(wanted, grass[here].spare())
-        grass[here].eaten += meal
-        grass[here].remaining -= meal
-        wanted -= meal
-        continue
-      }
+fn Model.date(self) -> Date { @world.date(@day) }
+fn Model.spare(self, field: Int) -> i128 { @outcome.balances[field].spare() }
 
-      var best: Int? = none, most: i128 = 0
-      for i in 0..@fields.size {
-        if must_leave and grass[i].spare() < need { continue }
-        if herd_in != i and rested[i] >= look_up(@rest, date).whole and grass[i].spare() > most {
-          best = i
-          most = grass[i].spare()
-        }
-      }
+// Whether the herd or the mower may enter this field.
+fn Model.is_open(self, field: Int) -> Bool {
+  @herd_in != field and @rested[field] >= look_up(@world.rest, @date()).whole
+}
 
-      if best is none and not must_leave { break }
-      must_leave = false
-      next = best else continue
-      if herd_in is some(left) { rested[left] = -1 }
-      outcome.moves.push(Step { date, from: herd_in, to: next, feed: most })
-      herd_in = next
-      days_here = 0
-    }
-
-    fed = take_silage(edit batches, date, wanted)
-    if fed > 0 { outcome.fed.push((date, fed)) }
-    if wanted > fed { outcome.shortfalls.push((date, wanted - fed)) }
-
-    if @pit is some(pit) and @cutting is some(cutting) and look_up(cutting, date) is some(cut_at) {
-      for i, field in @fields {
-        amount = grass[i].spare()
-        if herd_in == i or rested[i] < look_up(@rest, date).whole or amount <= 0 { continue }
-        if grass[i].remaining / @area(field) < @kg(cut_at, 10) { continue }
-
-        grass[i].cut += amount
-        grass[i].remaining = grass[i].residual
-        rested[i] = -1
-        share = amount * pit.loss_percent / 100
-        lost = share - share % kilogram
-        ready = @date(day + pit.wait_days + 1)
-        outcome.cuts.push(Harvest { date, field: i, ready, amount, lost })
-        batches.push(Batch { ready, left: amount - lost })
-      }
-    }
-
-    for edit days in rested { days += 1 }
-    days_here += 1
+fn Model.grow(edit self) {
+  rate = @world.kg(look_up(@world.growth, @date()))
+  for i, field in @world.fields {
+    growth = i128(@world.area(field)) * rate
+    @outcome.balances[i].grown += growth
+    @outcome.balances[i].remaining += growth
   }
+}
 
-  outcome.balances = grass
-  if @pit is some(pit) {
-    outcome.stock = Stock {
-      starting: @starting_silage(pit),
-      remaining: batches.sum(batch => batch.left),
+// Of the open fields that have some grass to spare, and at least this much, returns the first that
+// has the most.
+fn Model.best_field(self, at_least: i128 = 0) -> Int? {
+  var best: Int? = none, most: i128 = 0
+  for i in 0..@world.fields.size {
+    if @is_open(i) and @spare(i) >= at_least and @spare(i) > most {
+      best = i
+      most = @spare(i)
     }
   }
 
-  outcome
+  best
+}
+
+fn Model.move_to(edit self, next: Int) {
+  if @herd_in is some(here) { @rested[here] = -1 }
+  @outcome.moves.push(Step { date: @date(), from: @herd_in, to: next, feed: @spare(next) })
+  @herd_in = next
+  @days_here = 0
+}
+
+fn Model.move_on_if_due(edit self) {
+  is_due = @herd_in is not none and @world.max_stay is some(days) and @days_here >= days
+  if is_due and @best_field(at_least: @outcome.need) is some(next) { @move_to(next) }
+}
+
+// Returns how much of the day's need the grass didn't meet.
+fn Model.graze(edit self) -> i128 {
+  var hunger = @outcome.need
+  while hunger > 0 {
+    if @herd_in is some(here) and @spare(here) > 0 {
+      grazed = min(hunger, @spare(here))
+      @outcome.balances[here].eaten += grazed
+      @outcome.balances[here].remaining -= grazed
+      hunger -= grazed
+    } else {
+      next = @best_field() else break
+      @move_to(next)
+    }
+  }
+
+  hunger
+}
+
+// Takes up to this much from the batches that are ready, and returns what it took.
+fn Model.feed_silage(edit self, wanted: i128) -> i128 {
+  date = @date()
+  var fed: i128 = 0
+  for edit batch in @batches {
+    if batch.ready > date { continue }
+    share = min(batch.left, wanted - fed)
+    batch.left -= share
+    fed += share
+  }
+
+  if fed > 0 { @outcome.fed.push((date, fed)) }
+  fed
+}
+
+fn Model.mow(edit self) {
+  pit = @world.pit else return
+  cutting = @world.cutting else return
+  cut_at = look_up(cutting, @date()) else return
+  for i, field in @world.fields {
+    amount = @spare(i)
+    cover = @outcome.balances[i].remaining / @world.area(field)
+    if not @is_open(i) or amount <= 0 or cover < @world.kg(cut_at, 10) { continue }
+
+    @outcome.balances[i].cut += amount
+    @outcome.balances[i].remaining = @outcome.balances[i].residual
+    @rested[i] = -1
+    share = amount * pit.loss_percent / 100
+    lost = share - share % kilogram
+    ready = @world.date(@day + pit.wait_days + 1)
+    @outcome.cuts.push(Harvest { date: @date(), field: i, ready, amount, lost })
+    @batches.push(Batch { ready, left: amount - lost })
+  }
+}
+
+fn Model.end_day(edit self) {
+  for edit days in @rested { days += 1 }
+  @days_here += 1
+  @day += 1
+}
+
+fn Model.stock(self) -> Stock? {
+  pit = try @world.pit
+  Stock { starting: @world.starting_silage(pit), remaining: @batches.sum(batch => batch.left) }
 }
 
 pub fn name_of(field: Int) -> Text { "Field{field}" }
