@@ -124,13 +124,13 @@ pub spec fn Day.has_no_false_rest(self) -> Bool {
   }
 }
 
-// **Kg to eat.** A move's feed is all that its paddock had above the residual when the herd
+// **Kg to eat.** A move's spare grass is all that its paddock had above the residual when the herd
 // arrived. That's what it had in the morning, since the herd hasn't been in it since then.
 pub spec fn Day.has_true_moves(self) -> Bool {
   every at, move in @moves {
     move.date == @date
       and move.to < @morning.size
-      and move.feed == @morning[move.to].grass - @morning[move.to].residual
+      and move.spare_grass == @morning[move.to].grass - @morning[move.to].residual
       and not has_been_in(@woke_in, @moves[..at], move.to)
   }
 }
@@ -142,11 +142,11 @@ pub spec fn Day.has_best_moves(self, farm: Farm) -> Bool {
   every at, move in @moves {
     every other, paddock in @morning {
       is_eligible = rotation.is_eligible(paddock, @date, rest_days)
-      feed = paddock.grass - paddock.residual
+      spare = paddock.grass - paddock.residual
       if other == move.to {
         is_eligible
       } else if is_eligible and not has_been_in(@woke_in, @moves[..at], other) {
-        feed < move.feed or (feed == move.feed and move.to < other)
+        spare < move.spare_grass or (spare == move.spare_grass and move.to < other)
       }
     }
   }

@@ -6,7 +6,7 @@ import ./names
 import ./paddock { Paddock }
 import ./projection { Farm, RestDays }
 import ./seasons { MonthDay, Season, Seasons }
-import ./silage { Percent, Silage, WaitDays }
+import ./silage { Percent, StoreSettings, WaitDays }
 
 pub type Sheet = paddocks | herd | conversion | growth | rest | silage | cutting
 
@@ -131,7 +131,7 @@ fn read_paddocks(text: Str, conversion: Conversion, first_day: Date) -> List<Pad
 
   // `project` requires this.
   claim if succeeds {
-    every paddock in result { paddock.rest_began is not some(left) or left <= first_day }
+    every paddock in result { paddock.rest_began is not some(began) or began <= first_day }
   }
 
   var paddocks = List<Paddock>(), keys = Set<Text>()
@@ -229,7 +229,7 @@ fn read_rest(text: Str) -> Seasons<RestDays> {
   read_seasons<RestRow, RestDays>(:rest, text, row => (row.month, row.day, row.rest_days))
 }
 
-fn read_silage(text: Str) -> Silage {
+fn read_silage(text: Str) -> StoreSettings {
   // A Mass has four more decimal places than a Figure.
   claim if read_rows<SilageRow>(:silage, text) returns rows {
     if rows is [(_, row)] {
@@ -246,7 +246,7 @@ fn read_silage(text: Str) -> Silage {
   if rows.get(1) is some((line, _)) { refuse(:silage, line, "there can only be one row") }
 
   (_, row) = rows[0]
-  Silage {
+  StoreSettings {
     starting: weigh(1, row.store_kg),
     loss_percent: row.loss_percent,
     wait_days: row.wait_days,

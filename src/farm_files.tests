@@ -55,7 +55,7 @@ test "every column reaches the farm" {
       Season { starts: MonthDay { month: 3, day: 15 }, value: 60 },
     ],
     rest: [Season { starts: MonthDay { month: 1, day: 1 }, value: 21 }],
-    silage: Silage { starting: 12_005 * kilogram / 10, loss_percent: 15, wait_days: 42 },
+    silage: StoreSettings { starting: 12_005 * kilogram / 10, loss_percent: 15, wait_days: 42 },
     cutting: [
       Season<Figure?> { starts: MonthDay { month: 9, day: 1 }, value: none },
       Season<Figure?> { starts: MonthDay { month: 5, day: 10 }, value: 3000.25 },

@@ -60,7 +60,7 @@ pub data World {
   is_vast: Bool,   // Scales the farm up until its weights need more than 64 bits.
 }
 
-pub data Step { date: Date, from: Int?, to: Int, feed: i128 }
+pub data Step { date: Date, from: Int?, to: Int, spare: i128 }
 
 pub data Balance {
   starting: i128,
@@ -223,7 +223,7 @@ fn Model.best_field(self, at_least: i128 = 0) -> Int? {
 
 fn Model.move_to(edit self, next: Int) {
   if @herd_in is some(here) { @rested[here] = -1 }
-  @outcome.moves.push(Step { date: @date(), from: @herd_in, to: next, feed: @spare(next) })
+  @outcome.moves.push(Step { date: @date(), from: @herd_in, to: next, spare: @spare(next) })
   @herd_in = next
   @days_here = 0
 }
@@ -375,7 +375,7 @@ fn World.actual(self) -> Outcome {
       date: move.date,
       from: move.from.map(at => Int(at)),
       to: move.to,
-      feed: move.feed,
+      spare: move.spare_grass,
     }),
     shortfalls: projection.shortfalls.map(short => (short.date, i128(short.amount))),
     balances: projection.paddocks.map(paddock => Balance {
@@ -389,13 +389,14 @@ fn World.actual(self) -> Outcome {
     cuts: store.cuts.map(cut => Harvest {
       date: cut.date,
       field: cut.paddock,
-      ready: cut.date.plus_days(store.silage.wait_days + 1) else panic("that's near the first day"),
+      ready: cut.date.plus_days(store.settings.wait_days + 1)
+        else panic("that's near the first day"),
       amount: cut.amount,
       lost: cut.lost,
     }),
     fed: store.meals.map(meal => (meal.date, i128(meal.amount))),
-    stock: projection.farm.silage.map(silage => Stock {
-      starting: silage.starting,
+    stock: projection.farm.silage.map(settings => Stock {
+      starting: settings.starting,
       remaining: store.remaining(),
     }),
   }

@@ -80,7 +80,7 @@ pub fn expected_lines(outcome: Outcome, first: Date, last: Date) -> List<Text> {
   feed: Str = if has_silage { "feed" } else { "grass" }
   rows = outcome.balances.map(balance => columns(balance, has_silage))
   places = fewest_places(
-    outcome.moves.map(move => move.feed)
+    outcome.moves.map(move => move.spare)
       + missed
       + outcome.balances.flat_map(balance => columns(balance, has_silage))
       + outcome.cuts.map(cut => cut.amount)
@@ -106,7 +106,7 @@ pub fn expected_lines(outcome: Outcome, first: Date, last: Date) -> List<Text> {
   lines.push(if outcome.moves.is_empty() { "None." } else { "Date From To Kg to eat" })
   for move in outcome.moves {
     from = move.from.map(name_of) else "-"
-    lines.push("{move.date} {from} {name_of(move.to)} {spell(move.feed, places)}")
+    lines.push("{move.date} {from} {name_of(move.to)} {spell(move.spare, places)}")
   }
 
   if has_silage { lines.append(cut_and_fed_lines(outcome, places)) }

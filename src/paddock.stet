@@ -48,7 +48,7 @@ pub fn Paddock.new(
 }
 
 // Returns what there is to eat: all the grass above the residual.
-pub fn Paddock.feed(self) -> Mass {
+pub fn Paddock.spare_grass(self) -> Mass {
   claim if @grass <= @residual { result == 0 } else { @residual + result == @grass }
 
   max(@grass - @residual, 0)
@@ -74,14 +74,14 @@ pub fn Paddock.grow(edit self, kg_per_ha: Figure) {
 
 // Feeds a herd that wants this much, and returns what it ate.
 pub fn Paddock.graze(edit self, wanted: Mass) -> Mass {
-  claim result == min(wanted, (old self).feed())
+  claim result == min(wanted, (old self).spare_grass())
   claim @eaten == old @eaten + result and @cut == old @cut
   claim @grown == old @grown and @rest_began == old @rest_began and @is_same_field(old self)
 
-  meal = min(wanted, @feed())
-  @eaten += meal
-  @grass -= meal
-  meal
+  grazed = min(wanted, @spare_grass())
+  @eaten += grazed
+  @grass -= grazed
+  grazed
 }
 
 pub fn Paddock.start_rest(edit self, today: Date) {
@@ -94,11 +94,11 @@ pub fn Paddock.start_rest(edit self, today: Date) {
 
 // Cuts all the grass above the residual, which begins a rest, and returns how much that was.
 pub fn Paddock.mow(edit self, today: Date) -> Mass {
-  claim result == (old self).feed()
+  claim result == (old self).spare_grass()
   claim @cut == old @cut + result and @rest_began == today
   claim @grown == old @grown and @eaten == old @eaten and @is_same_field(old self)
 
-  crop = @feed()
+  crop = @spare_grass()
   @cut += crop
   @grass -= crop
   @start_rest(today)
@@ -107,6 +107,6 @@ pub fn Paddock.mow(edit self, today: Date) -> Mass {
 
 // The day that a rest begins and the day of return aren't days of rest.
 pub fn Paddock.is_rested(self, today: Date, rest_days: Int) -> Bool {
-  left = @rest_began else return true
-  time.days_between(left, today) > rest_days
+  began = @rest_began else return true
+  time.days_between(began, today) > rest_days
 }

@@ -6,7 +6,7 @@ import ./names
 import ./paddock { Paddock }
 import ./rotation
 import ./seasons { Seasons }
-import ./silage { Silage, Store, total_fed }
+import ./silage { StoreSettings, Store, total_fed }
 
 pub type RestDays = Int where it >= 0
 pub type StayDays = Int where 1 <= it <= 365
@@ -19,7 +19,7 @@ pub data Farm {
   rest: Seasons<RestDays>,
   herd_in: Size? = none,  // If it's in no paddock, the first move brings it in.
   max_stay: StayDays? = none,
-  silage: Silage? = none,
+  silage: StoreSettings? = none,
   cutting: Seasons<Figure?>? = none,  // The cover to cut at, in the seasons that have one.
 } where (herd_in is not some(at) or at < paddocks.size) and (cutting is none or silage is not none)
 
@@ -30,11 +30,11 @@ pub fn Farm.find(self, name: Str) -> Size? {
 
 // A farm with no silage is projected with a store that stays empty.
 fn Farm.opening_store(self, first_day: Date) -> Store {
-  Store(@silage else Silage { starting: 0, loss_percent: 0, wait_days: 0 }, first_day)
+  Store(@silage else StoreSettings { starting: 0, loss_percent: 0, wait_days: 0 }, first_day)
 }
 
-// `feed` is what the new paddock had above its residual when the herd arrived.
-pub data Move { date: Date, from: Size?, to: Size, feed: Mass }
+// `spare_grass` is what the new paddock had above its residual when the herd arrived.
+pub data Move { date: Date, from: Size?, to: Size, spare_grass: Mass }
 pub data Shortfall { date: Date, amount: Mass }
 
 pub type Projection {
@@ -52,10 +52,10 @@ pub type Projection {
   claim every at, paddock in @paddocks { paddock.is_same_field(@farm.paddocks[at]) }
   claim if @herd_in is some(at) { at < @paddocks.size }
   claim @store.today == @today
-  claim if @farm.silage is some(silage) {
-    @store.silage == silage
+  claim if @farm.silage is some(settings) {
+    @store.settings == settings
   } else {
-    @store.silage.starting == 0
+    @store.settings.starting == 0
   }
 
   // **Rest.** However the herd gets there, it's never back in a paddock too soon after any move out
@@ -68,8 +68,8 @@ pub type Projection {
 
   claim every move in @moves {
     move.to < @paddocks.size
-      and (@farm.paddocks[move.to].rest_began is not some(left)
-        or is_long_enough(@farm, left, move.date))
+      and (@farm.paddocks[move.to].rest_began is not some(began)
+        or is_long_enough(@farm, began, move.date))
   }
 
   // A cut begins a rest too, and the mower waits for a rest to end just as the herd does.
@@ -94,8 +94,8 @@ pub type Projection {
 
   claim every cut in @store.cuts {
     cut.paddock < @paddocks.size
-      and (@farm.paddocks[cut.paddock].rest_began is not some(left)
-        or is_long_enough(@farm, left, cut.date))
+      and (@farm.paddocks[cut.paddock].rest_began is not some(began)
+        or is_long_enough(@farm, began, cut.date))
   }
 
   // The moves are the herd's whole route, in order: each starts where the one before it ended.
@@ -103,18 +103,18 @@ pub type Projection {
   claim @herd_in == position_after(@farm, @moves)
 
   // A paddock remembers the latest of the times that it was left or cut.
-  claim every cut in @store.cuts { was_left_since(@paddocks[cut.paddock], cut.date) }
+  claim every cut in @store.cuts { rest_began_since(@paddocks[cut.paddock], cut.date) }
   claim every move in @moves {
     if move.from is some(from) {
-      from < @paddocks.size and was_left_since(@paddocks[from], move.date)
+      from < @paddocks.size and rest_began_since(@paddocks[from], move.date)
     }
   }
 
   claim every at, paddock in @paddocks {
-    if @farm.paddocks[at].rest_began is some(left) { was_left_since(paddock, left) }
+    if @farm.paddocks[at].rest_began is some(began) { rest_began_since(paddock, began) }
   }
 
-  claim every paddock in @paddocks { not is_left_after(paddock, @today) }
+  claim every paddock in @paddocks { not rest_began_after(paddock, @today) }
   claim every move in @moves { time.days_between(move.date, @today) >= 0 }
 
   // The herd and the mower are never in one paddock on the same day.
@@ -122,28 +122,28 @@ pub type Projection {
     @herd_in != cut.paddock or time.days_between(cut.date, @today) > 0
   }
   claim every move in @moves {
-    @herd_in == move.to or was_left_since(@paddocks[move.to], move.date)
+    @herd_in == move.to or rest_began_since(@paddocks[move.to], move.date)
   }
 
-spec fn is_long_enough(farm: Farm, left: Date, returned: Date) -> Bool {
-  time.days_between(left, returned) - 1 >= seasons.on(farm.rest, returned).value
+spec fn is_long_enough(farm: Farm, began: Date, returned: Date) -> Bool {
+  time.days_between(began, returned) - 1 >= seasons.on(farm.rest, returned).value
 }
 
 spec fn position_after(farm: Farm, moves: [Move]) -> Size? {
   if moves.last() is some(move) { move.to } else { farm.herd_in }
 }
 
-spec fn was_left_since(paddock: Paddock, date: Date) -> Bool {
-  paddock.rest_began is some(left) and time.days_between(date, left) >= 0
+spec fn rest_began_since(paddock: Paddock, date: Date) -> Bool {
+  paddock.rest_began is some(began) and time.days_between(date, began) >= 0
 }
 
-fn is_left_after(paddock: Paddock, date: Date) -> Bool {
-  paddock.rest_began is some(left) and time.days_between(date, left) > 0
+fn rest_began_after(paddock: Paddock, date: Date) -> Bool {
+  paddock.rest_began is some(began) and time.days_between(date, began) > 0
 }
 
 pub spec fn total_eaten(paddocks: [Paddock]) -> Int { paddocks.sum(paddock => paddock.eaten) }
 
-spec fn total_mown(paddocks: [Paddock]) -> Int { paddocks.sum(paddock => paddock.cut) }
+spec fn total_cut(paddocks: [Paddock]) -> Int { paddocks.sum(paddock => paddock.cut) }
 
 pub spec fn total_short(shortfalls: [Shortfall]) -> Int {
   shortfalls.sum(shortfall => shortfall.amount)
@@ -172,7 +172,7 @@ spec fn Projection.matches_diary(self) -> Bool {
       diary.herd_after(@farm, @days[..at]),
     )
       and day.arrived == diary.arrival_after(@first_day, @days[..at])
-      and day.store.silage == @store.silage
+      and day.store.settings == @store.settings
       and day.store.cuts == @days[..at].flat_map(earlier => earlier.cuts)
       and day.store.meals == @days[..at].flat_map(earlier => earlier.meals)
   })
@@ -225,7 +225,7 @@ fn Projection.move_herd(edit self, to: Size) {
   proved require @next_paddock() == to
 
   if @herd_in is some(from) { @paddocks[from].start_rest(@today) }
-  @moves.push(Move { date: @today, from: @herd_in, to, feed: @paddocks[to].feed() })
+  @moves.push(Move { date: @today, from: @herd_in, to, spare_grass: @paddocks[to].spare_grass() })
   @herd_in = to
 }
 
@@ -238,7 +238,7 @@ fn Projection.graze(edit self, wanted: Mass) -> Mass {
 }
 
 // The herd moves on whenever it's hungry and its paddock is bare, so it may move several times.
-// It only gets silage once there's nowhere left to go.
+// It only gets silage once there's nowhere began to go.
 fn Projection.feed_herd(edit self) {
   claim @day_since(old self).feeds_the_herd(@farm)
   claim @moves == old @moves + @day_since(old self).moves
@@ -252,7 +252,7 @@ fn Projection.feed_herd(edit self) {
   // tomorrow.
   if @is_stay_over()
       and @next_paddock() is some(fresh)
-      and @paddocks[fresh].feed() >= @farm.daily_need {
+      and @paddocks[fresh].spare_grass() >= @farm.daily_need {
     @move_herd(fresh)
   }
 
@@ -307,8 +307,8 @@ fn Projection.cut_surplus(edit self) {
     @store.cuts[(old @store.cuts).size..],
   )
   claim total_eaten(@paddocks) == total_eaten(old @paddocks)
-  claim total_mown(@paddocks) - total_mown(old @paddocks)
-    == silage.total_cut(@store.cuts) - silage.total_cut(old @store.cuts)
+  claim total_cut(@paddocks) - total_cut(old @paddocks)
+    == silage.total_received(@store.cuts) - silage.total_received(old @store.cuts)
   claim @today == old @today and @farm == old @farm and @herd_in == old @herd_in
   claim @moves == old @moves and @shortfalls == old @shortfalls and @store.meals == old @store.meals
 
@@ -357,8 +357,8 @@ fn Projection.run_day(edit self, date: Date) {
   proved require time.days_between(@today, date) >= 0
   proved require @matches_diary()
   claim @matches_diary()
-  claim total_mown(@paddocks) - total_mown(old @paddocks)
-    == silage.total_cut(@store.cuts) - silage.total_cut(old @store.cuts)
+  claim total_cut(@paddocks) - total_cut(old @paddocks)
+    == silage.total_received(@store.cuts) - silage.total_received(old @store.cuts)
   claim @days.last() is some(day)
     and @days == old @days + [day]
     and day.date == date
@@ -378,7 +378,7 @@ fn Projection.run_day(edit self, date: Date) {
 // Projects the days from `first` to `last`, including both.
 pub fn project(take farm: Farm, first: Date, last: Date) -> Projection {
   proved require first <= last
-  proved require not farm.paddocks.any(paddock => is_left_after(paddock, first))
+  proved require not farm.paddocks.any(paddock => rest_began_after(paddock, first))
   claim result.farm == old farm and result.first_day == first and result.today == last
   claim terminates
 
@@ -410,8 +410,8 @@ pub fn project(take farm: Farm, first: Date, last: Date) -> Projection {
   claim silage.are_in_order(result.store.meals)
 
   // All that's cut from the paddocks reaches the store, and nothing else does.
-  claim total_mown(result.paddocks) - total_mown(result.farm.paddocks)
-    == silage.total_cut(result.store.cuts)
+  claim total_cut(result.paddocks) - total_cut(result.farm.paddocks)
+    == silage.total_received(result.store.cuts)
 
   // The report of a farm with no silage has nothing to leave out.
   claim if result.farm.silage is none {

@@ -32,8 +32,8 @@ fn short(day: Int, kg: Int) -> Shortfall { Shortfall { date: march(day), amount:
 test "the herd stays until its paddock is bare, and finishes that day's meal in the next" {
   projection = project(farm_of([field(200), field(250)]), march(1), march(6))
   expect projection.moves == [
-    Move { date: march(1), from: none, to: 1, feed: 250 * kilogram },
-    Move { date: march(3), from: 1, to: 0, feed: 200 * kilogram },
+    Move { date: march(1), from: none, to: 1, spare_grass: 250 * kilogram },
+    Move { date: march(3), from: 1, to: 0, spare_grass: 200 * kilogram },
   ]
   expect projection.shortfalls == [short(5, 50), short(6, 100)]
 }
@@ -85,7 +85,7 @@ test "a herd that needs nothing never moves" {
 fn meal(day: Int, kg: Int) -> Meal { Meal { date: march(day), amount: kg * kilogram } }
 
 fn Farm.with_silage(self, kg: Int) -> Farm {
-  Farm { ..self, silage: Silage { starting: kg * kilogram, loss_percent: 0, wait_days: 0 } }
+  Farm { ..self, silage: StoreSettings { starting: kg * kilogram, loss_percent: 0, wait_days: 0 } }
 }
 
 test "silage is fed once every paddock is bare, and the herd goes short when that's gone too" {

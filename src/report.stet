@@ -31,9 +31,9 @@ spec fn fits(amount: Int, places: Places) -> Bool { amount % last_digit(places) 
 
 spec fn all_fit(projection: Projection, places: Places) -> Bool {
   fits(projection.farm.daily_need, places)
-    and (every move in projection.moves { fits(move.feed, places) })
+    and (every move in projection.moves { fits(move.spare_grass, places) })
     and (every shortfall in projection.shortfalls { fits(shortfall.amount, places) })
-    and fits(projection.store.silage.starting, places)
+    and fits(projection.store.settings.starting, places)
     and (every cut in projection.store.cuts { fits(cut.amount, places) and fits(cut.lost, places) })
     and every paddock in projection.paddocks {
       every amount in balance_of(paddock) { fits(amount, places) }
@@ -51,9 +51,9 @@ fn are_enough(projection: Projection, runs: [Run], places: Places) -> Bool {
   step = last_digit(places)
   projection.farm.daily_need % step == 0
     and projection.paddocks.all(paddock => balance_of(paddock).all(amount => amount % step == 0))
-    and projection.moves.all(move => move.feed % step == 0)
+    and projection.moves.all(move => move.spare_grass % step == 0)
     and projection.shortfalls.all(shortfall => shortfall.amount % step == 0)
-    and projection.store.silage.starting % step == 0
+    and projection.store.settings.starting % step == 0
     and projection.store.cuts.all(cut => cut.amount % step == 0 and cut.lost % step == 0)
     and runs.all(run => run.amount % step == 0)
 }
@@ -122,7 +122,7 @@ fn moves(projection: Projection, places: Places) -> Text {
   // The table has a row for each move, in order.
   claim before unicode.format_table(cells, _) {
     cells.size == projection.moves.size + 1 and every at, move in projection.moves {
-      cells[at + 1] is [date, from, to, feed]
+      cells[at + 1] is [date, from, to, spare]
         and date == time.date_text(move.date)
         and (if move.from is some(left) {
           from == projection.paddocks[left].name
@@ -130,7 +130,7 @@ fn moves(projection: Projection, places: Places) -> Text {
           from == names.no_paddock
         })
         and to == projection.paddocks[move.to].name
-        and shows(feed, move.feed, places)
+        and shows(spare, move.spare_grass, places)
     }
   }
 
@@ -139,7 +139,12 @@ fn moves(projection: Projection, places: Places) -> Text {
   var rows: List<List<Text>> = [["Date", "From", "To", "Kg to eat"]]
   for move in projection.moves {
     from: Text = if move.from is some(at) { projection.paddocks[at].name } else { names.no_paddock }
-    rows.push(["{move.date}", from, projection.paddocks[move.to].name, kg(move.feed, places)])
+    rows.push([
+      "{move.date}",
+      from,
+      projection.paddocks[move.to].name,
+      kg(move.spare_grass, places),
+    ])
   }
 
   unicode.format_table(rows, [:left, :left, :left, :right])
@@ -169,7 +174,7 @@ fn cuts(projection: Projection, places: Places) -> Text {
       cells[at + 1] is [date, paddock, ready, amount, lost]
         and date == time.date_text(cut.date)
         and paddock == projection.paddocks[cut.paddock].name
-        and (if cut.date.plus_days(projection.store.silage.wait_days + 1) is some(day) {
+        and (if cut.date.plus_days(projection.store.settings.wait_days + 1) is some(day) {
           ready == time.date_text(day)
         })
         and shows(amount, cut.amount, places)
@@ -182,7 +187,7 @@ fn cuts(projection: Projection, places: Places) -> Text {
   var rows: List<List<Text>> = [["Date", "Paddock", "Ready", "Kg cut", "Kg lost"]]
   for cut in projection.store.cuts {
     name = projection.paddocks[cut.paddock].name
-    ready = ready_date(cut.date, projection.store.silage.wait_days)
+    ready = ready_date(cut.date, projection.store.settings.wait_days)
     rows.push(["{cut.date}", name, ready, kg(cut.amount, places), kg(cut.lost, places)])
   }
 
@@ -332,8 +337,8 @@ fn silage_balance(projection: Projection, places: Places) -> Text {
 
   // **Balance.** The table's one row shows the store's totals, and what they leave.
   claim before unicode.format_table(cells, _) {
-    bought = projection.store.silage.starting
-    all_cut = silage.total_cut(projection.store.cuts)
+    bought = projection.store.settings.starting
+    all_cut = silage.total_received(projection.store.cuts)
     all_lost = silage.total_lost(projection.store.cuts)
     all_fed = silage.total_fed(projection.store.meals)
     cells is [_, [starting, cut, lost, fed, remaining]]
@@ -348,7 +353,7 @@ fn silage_balance(projection: Projection, places: Places) -> Text {
   proof total_fits(store.cuts, cut => cut.amount, places)
   proof total_fits(store.cuts, cut => cut.lost, places)
   row: List<Text> = [
-    kg(store.silage.starting, places),
+    kg(store.settings.starting, places),
     kg(store.cuts.sum(cut => cut.amount), places),
     kg(store.cuts.sum(cut => cut.lost), places),
     kg(store.meals.sum(meal => meal.amount), places),

@@ -2,13 +2,13 @@ import ./amounts { Figure }
 import ./helpers { march }
 import ./projection { Farm, project }
 import ./seasons { MonthDay, Season }
-import ./silage { Silage }
+import ./silage { StoreSettings }
 
 // The herd needs 100 kg a day, and the grass grows by 10 kg a hectare.
 fn report_on(
   take paddocks: List<Paddock>,
   days: Int,
-  silage: Silage? = none,
+  silage: StoreSettings? = none,
   cut_at: Figure? = none,
 ) -> Text {
   starts = MonthDay { month: 1, day: 1 }
@@ -76,7 +76,7 @@ test "an amount is shown exactly" {
 
 test "with silage, a report has the cuts, what was fed and the store's balance" {
   paddocks: List<Paddock> = [field("Top", 1, 1650), field("Mill", 0.5, 1791)]
-  silage = Silage { starting: 30 * kilogram, loss_percent: 10, wait_days: 2 }
+  silage = StoreSettings { starting: 30 * kilogram, loss_percent: 10, wait_days: 2 }
   expect report_on(paddocks, days: 4, silage, cut_at: 1800) == """
     From 2027-03-01 to 2027-03-04, the herd needs 100.0 kg a day.
     The feed first runs short on 2027-03-03. In all, it's 90.0 kg short over 1 day.
@@ -121,7 +121,7 @@ test "only the amounts that are shown decide the decimal places" {
     growth: [Season { starts, value: 10 }],
     rest: [Season { starts, value: 20 }],
     herd_in: 0,
-    silage: Silage { starting: 500 * kilogram, loss_percent: 0, wait_days: 0 },
+    silage: StoreSettings { starting: 500 * kilogram, loss_percent: 0, wait_days: 0 },
   }
 
   expect write(project(farm, march(1), march(2)), march(1)).contains("2027-03-02     195\n")

@@ -5,11 +5,11 @@ import ./paddock { Paddock }
 
 pub spec fn is_eligible(paddock: Paddock, today: Date, rest_days: Int) -> Bool {
   paddock.grass > paddock.residual
-    and (paddock.rest_began is not some(left) or time.days_between(left, today) > rest_days)
+    and (paddock.rest_began is not some(began) or time.days_between(began, today) > rest_days)
 }
 
 fn on_offer(paddock: Paddock, today: Date, rest_days: Int) -> Mass {
-  if paddock.is_rested(today, rest_days) { paddock.feed() } else { 0 }
+  if paddock.is_rested(today, rest_days) { paddock.spare_grass() } else { 0 }
 }
 
 // Returns the rested paddock with the most to eat, or none if no rested paddock has anything. It
@@ -31,8 +31,8 @@ pub fn best_paddock(
   claim if result is some(best) {
     every at, other in paddocks {
       if herd_in != at and is_eligible(other, today, rest_days) {
-        other.feed() < paddocks[best].feed()
-          or (other.feed() == paddocks[best].feed() and best <= at)
+        other.spare_grass() < paddocks[best].spare_grass()
+          or (other.spare_grass() == paddocks[best].spare_grass() and best <= at)
       }
     }
   }

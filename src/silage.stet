@@ -6,7 +6,7 @@ pub type Percent = Int where 0 <= it <= 100
 pub type WaitDays = Int where 0 <= it <= 365
 
 // What's in store and ready on the first morning, and what happens to each cut.
-pub data Silage { starting: Mass, loss_percent: Percent, wait_days: WaitDays }
+pub data StoreSettings { starting: Mass, loss_percent: Percent, wait_days: WaitDays }
 
 // `amount` is all that came off the paddock, including what's lost.
 pub data Cut { date: Date, paddock: Size, amount: Mass, lost: Mass }
@@ -15,7 +15,7 @@ pub data Cut { date: Date, paddock: Size, amount: Mass, lost: Mass }
 pub data Meal { date: Date, amount: Mass }
 
 pub type Store {
-  pub readonly silage: Silage,
+  pub readonly settings: StoreSettings,
   pub readonly today: Date,
   pub readonly cuts: List<Cut>,
   pub readonly meals: List<Meal>,
@@ -23,8 +23,8 @@ pub type Store {
   ready: Mass,
 }
   claim @ready_cuts <= @cuts.size
-  claim every at, cut in @cuts { (at < @ready_cuts) == @silage.is_ready(cut, @today) }
-  claim @ready == @silage.starting + total_kept(@cuts[..@ready_cuts]) - total_fed(@meals)
+  claim every at, cut in @cuts { (at < @ready_cuts) == @settings.is_ready(cut, @today) }
+  claim @ready == @settings.starting + total_kept(@cuts[..@ready_cuts]) - total_fed(@meals)
   claim every cut in @cuts { time.days_between(cut.date, @today) >= 0 }
   claim every later, cut in @cuts {
     every earlier in 0..later { time.days_between(@cuts[earlier].date, cut.date) >= 0 }
@@ -34,39 +34,41 @@ pub type Store {
   claim every cut in @cuts {
     cut.lost % kilogram == 0
       and cut.lost <= cut.amount
-      and 0 <= cut.amount * @silage.loss_percent - cut.lost * 100 < kilogram * 100
+      and 0 <= cut.amount * @settings.loss_percent - cut.lost * 100 < kilogram * 100
   }
 
 // The day of the cut and the first day that it's fed aren't days of waiting.
-spec fn Silage.is_ready(self, cut: Cut, date: Date) -> Bool {
+spec fn StoreSettings.is_ready(self, cut: Cut, date: Date) -> Bool {
   time.days_between(cut.date, date) - 1 >= @wait_days
 }
 
-pub spec fn total_cut(cuts: [Cut]) -> Int { cuts.sum(cut => cut.amount) }
+// All the grass that these cuts brought to the store, including what was then lost.
+pub spec fn total_received(cuts: [Cut]) -> Int { cuts.sum(cut => cut.amount) }
+
 pub spec fn total_lost(cuts: [Cut]) -> Int { cuts.sum(cut => cut.lost) }
 spec fn total_kept(cuts: [Cut]) -> Int { cuts.sum(cut => cut.amount - cut.lost) }
 pub spec fn total_fed(meals: [Meal]) -> Int { meals.sum(meal => meal.amount) }
 
 // All that's ready today, and hasn't been fed yet.
 pub spec fn Store.available(self) -> Int {
-  @silage.starting
-    + @cuts.sum(cut => if @silage.is_ready(cut, @today) { cut.amount - cut.lost } else { 0 })
+  @settings.starting
+    + @cuts.sum(cut => if @settings.is_ready(cut, @today) { cut.amount - cut.lost } else { 0 })
     - total_fed(@meals)
 }
 
-pub fn Store.new(silage: Silage, first_day: Date) -> Store {
-  Store { silage, today: first_day, cuts: [], meals: [], ready_cuts: 0, ready: silage.starting }
+pub fn Store.new(settings: StoreSettings, first_day: Date) -> Store {
+  Store { settings, today: first_day, cuts: [], meals: [], ready_cuts: 0, ready: settings.starting }
 }
 
 pub fn Store.start_day(edit self, date: Date) {
   proved require time.days_between(@today, date) >= 0
-  claim @today == date and @silage == old @silage and @meals == old @meals
+  claim @today == date and @settings == old @settings and @meals == old @meals
   claim @cuts == old @cuts
   claim terminates
 
   @today = date
   while @cuts.get(@ready_cuts) is some(cut)
-      and time.days_between(cut.date, date) > @silage.wait_days {
+      and time.days_between(cut.date, date) > @settings.wait_days {
     decreases @cuts.size - @ready_cuts
 
     @ready += cut.amount - cut.lost
@@ -81,9 +83,9 @@ pub fn Store.add_cut(edit self, paddock: Size, amount: Mass) {
     and cut.date == @today
     and cut.paddock == paddock
     and cut.amount == amount
-  claim @today == old @today and @silage == old @silage and @meals == old @meals
+  claim @today == old @today and @settings == old @settings and @meals == old @meals
 
-  lost = amount * @silage.loss_percent / (100 * kilogram) * kilogram
+  lost = amount * @settings.loss_percent / (100 * kilogram) * kilogram
   @cuts.push(Cut { date: @today, paddock, amount, lost })
 }
 
@@ -92,7 +94,7 @@ pub fn Store.feed(edit self, wanted: Mass) -> Mass {
   claim result == min(wanted, (old self).available())
   claim @meals
     == if result == 0 { old @meals } else { old @meals + [Meal { date: @today, amount: result }] }
-  claim @today == old @today and @silage == old @silage and @cuts == old @cuts
+  claim @today == old @today and @settings == old @settings and @cuts == old @cuts
 
   amount = min(wanted, @ready)
   if amount > 0 { @meals.push(Meal { date: @today, amount }) }
@@ -103,7 +105,7 @@ pub fn Store.feed(edit self, wanted: Mass) -> Mass {
 // Returns all that's in store, whether or not it's ready.
 pub fn Store.remaining(self) -> Mass {
   // **Balance.** Starting silage plus what's cut, less what's lost and fed, equals what remains.
-  claim result == @silage.starting + total_cut(@cuts) - total_lost(@cuts) - total_fed(@meals)
+  claim result == @settings.starting + total_received(@cuts) - total_lost(@cuts) - total_fed(@meals)
 
   @ready + @cuts[@ready_cuts..].sum(cut => cut.amount - cut.lost)
 }

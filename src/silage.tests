@@ -1,7 +1,8 @@
 fn may(day: Int) -> Date { Date.of(2027, 5, day) else panic("that's a date") }
 
 test "the store feeds what it has, and no more" {
-  var store = Store(Silage { starting: 150 * kilogram, loss_percent: 20, wait_days: 42 }, may(1))
+  var store =
+    Store(StoreSettings { starting: 150 * kilogram, loss_percent: 20, wait_days: 42 }, may(1))
   expect store.feed(100 * kilogram) == 100 * kilogram
   store.start_day(may(2))
   expect store.feed(100 * kilogram) == 50 * kilogram
@@ -11,7 +12,7 @@ test "the store feeds what it has, and no more" {
 }
 
 fn empty_store(loss_percent: Percent, wait_days: WaitDays) -> Store {
-  Store(Silage { starting: 0, loss_percent, wait_days }, may(1))
+  Store(StoreSettings { starting: 0, loss_percent, wait_days }, may(1))
 }
 
 test "a cut is ready after so many whole days, and a later one waits its own turn" {
