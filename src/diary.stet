@@ -1,8 +1,9 @@
 // The rules for each day of a projection. A projection keeps a diary of its days for the prover
 // alone, so that `project` can claim these rules of every day, and not only of the last.
 import time { Date }
-import ./paddock { Paddock }
-import ./projection { Farm, Move, Shortfall, total_eaten, total_short }
+import ./events { Move, Shortfall, total_short }
+import ./farm { Farm }
+import ./paddock { Paddock, total_eaten }
 import ./rotation
 import ./seasons
 import ./silage { Cut, Meal, Store, total_fed }

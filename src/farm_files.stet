@@ -2,9 +2,9 @@
 import csv
 import time { Date }
 import ./amounts { Conversion, Figure, Mass, Number, max_figure, weigh }
+import ./farm { Farm, RestDays }
 import ./names
 import ./paddock { Paddock }
-import ./projection { Farm, RestDays }
 import ./seasons { MonthDay, Season, Seasons }
 import ./silage { Percent, StoreSettings, WaitDays }
 

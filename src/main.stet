@@ -5,6 +5,7 @@ import cli
 import io
 import system
 import time
+import ./farm { Farm, StayDays }
 import ./farm_files { BadSheet, Sheet }
 import ./projection
 import ./report
@@ -14,10 +15,10 @@ import ./report
 // silage.csv, and cutting.csv to cut it from the paddocks.
 data Options {
   farm: cli.File,
-  from: time.Date,                 // the first day, as YYYY-MM-DD
-  to: time.Date,                   // the last day, as YYYY-MM-DD
-  start_in: Text?,                 // the paddock that the herd is in already, if any
-  max_stay: projection.StayDays?,  // move the herd on after this many days in a paddock
+  from: time.Date,      // the first day, as YYYY-MM-DD
+  to: time.Date,        // the last day, as YYYY-MM-DD
+  start_in: Text?,      // the paddock that the herd is in already, if any
+  max_stay: StayDays?,  // move the herd on after this many days in a paddock
 } where from <= to, "--to is before --from"
 
 Options is cli.Cli {
@@ -48,7 +49,7 @@ fn has_sheet(folder: Path, sheet: Sheet) -> Bool {
   }
 }
 
-fn read_farm(options: Options) -> projection.Farm {
+fn read_farm(options: Options) -> Farm {
   folder = options.farm.path()
   farm_files.read_farm(
     options.from,

@@ -4,8 +4,9 @@
 //
 // The model counts a file's figures in ten-thousandths, and a weight in the product of two of them.
 import time { Date }
+import ./farm { StayDays }
 import ./farm_files { BadSheet, Sheet }
-import ./projection { StayDays, project }
+import ./projection { project }
 
 const one = 10_000
 pub const kilogram = one * one

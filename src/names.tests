@@ -1,7 +1,8 @@
 // Draws paddocks' names from awkward pieces, and reads the report as a farmer would see it.
 import time { Date }
+import ./farm { Farm }
 import ./farm_files { BadSheet }
-import ./projection { Farm, project }
+import ./projection { project }
 import ./report
 
 const today = Date { year: 2027, month: 3, day: 1 }

@@ -19,6 +19,9 @@ pub type Paddock {
   // **Residual.** A paddock may start below its residual, but never is once it's grazed or cut.
   claim (@eaten == 0 and @cut == 0) or @grass >= @residual
 
+pub spec fn total_eaten(paddocks: [Paddock]) -> Int { paddocks.sum(paddock => paddock.eaten) }
+pub spec fn total_cut(paddocks: [Paddock]) -> Int { paddocks.sum(paddock => paddock.cut) }
+
 // Both covers are in kg per hectare.
 pub fn Paddock.new(
   name: Str,

@@ -1,41 +1,14 @@
 // Runs a farm forward a day at a time. A paddock is known by its position in the farm's list.
 import time { Date }
-import ./amounts { Figure, Mass }
+import ./amounts { Mass }
+import ./dates { is_between }
 import ./diary { Day }
-import ./names
-import ./paddock { Paddock }
+import ./events { Move, Shortfall, total_short }
+import ./farm { Farm, RestDays }
+import ./paddock { Paddock, total_cut, total_eaten }
 import ./rotation
-import ./seasons { Seasons }
-import ./silage { StoreSettings, Store, total_fed }
-
-pub type RestDays = Int where it >= 0
-pub type StayDays = Int where 1 <= it <= 365
-
-// The farm on the first morning.
-pub data Farm {
-  paddocks: List<Paddock>,
-  daily_need: Mass,         // For the whole herd.
-  growth: Seasons<Figure>,  // In kg per hectare per day.
-  rest: Seasons<RestDays>,
-  herd_in: Size? = none,  // If it's in no paddock, the first move brings it in.
-  max_stay: StayDays? = none,
-  silage: StoreSettings? = none,
-  cutting: Seasons<Figure?>? = none,  // The cover to cut at, in the seasons that have one.
-} where (herd_in is not some(at) or at < paddocks.size) and (cutting is none or silage is not none)
-
-// Finds a paddock by its name, or by one that reads the same.
-pub fn Farm.find(self, name: Str) -> Size? {
-  @paddocks.find_where(paddock => names.key(paddock.name) == names.key(name))
-}
-
-// A farm with no silage is projected with a store that stays empty.
-fn Farm.opening_store(self, first_day: Date) -> Store {
-  Store(@silage else StoreSettings { starting: 0, loss_percent: 0, wait_days: 0 }, first_day)
-}
-
-// `spare_grass` is what the new paddock had above its residual when the herd arrived.
-pub data Move { date: Date, from: Size?, to: Size, spare_grass: Mass }
-pub data Shortfall { date: Date, amount: Mass }
+import ./seasons
+import ./silage { Store, total_fed, total_received }
 
 pub type Projection {
   pub readonly farm: Farm,
@@ -141,21 +114,9 @@ fn rest_began_after(paddock: Paddock, date: Date) -> Bool {
   paddock.rest_began is some(began) and time.days_between(date, began) > 0
 }
 
-pub spec fn total_eaten(paddocks: [Paddock]) -> Int { paddocks.sum(paddock => paddock.eaten) }
-
-spec fn total_cut(paddocks: [Paddock]) -> Int { paddocks.sum(paddock => paddock.cut) }
-
-pub spec fn total_short(shortfalls: [Shortfall]) -> Int {
-  shortfalls.sum(shortfall => shortfall.amount)
-}
-
 // What a hectare grows on these dates, in a Figure's units.
 spec fn total_growth(farm: Farm, dates: [Date]) -> Int {
   dates.sum(date => seasons.on(farm.growth, date).value.units)
-}
-
-spec fn is_between(first: Date, date: Date, last: Date) -> Bool {
-  time.days_between(first, date) >= 0 and time.days_between(date, last) >= 0
 }
 
 // Whether the herd is in no paddock, or in one that has nothing above its residual.
@@ -308,7 +269,7 @@ fn Projection.cut_surplus(edit self) {
   )
   claim total_eaten(@paddocks) == total_eaten(old @paddocks)
   claim total_cut(@paddocks) - total_cut(old @paddocks)
-    == silage.total_received(@store.cuts) - silage.total_received(old @store.cuts)
+    == total_received(@store.cuts) - total_received(old @store.cuts)
   claim @today == old @today and @farm == old @farm and @herd_in == old @herd_in
   claim @moves == old @moves and @shortfalls == old @shortfalls and @store.meals == old @store.meals
 
@@ -358,7 +319,7 @@ fn Projection.run_day(edit self, date: Date) {
   proved require @matches_diary()
   claim @matches_diary()
   claim total_cut(@paddocks) - total_cut(old @paddocks)
-    == silage.total_received(@store.cuts) - silage.total_received(old @store.cuts)
+    == total_received(@store.cuts) - total_received(old @store.cuts)
   claim @days.last() is some(day)
     and @days == old @days + [day]
     and day.date == date
@@ -411,7 +372,7 @@ pub fn project(take farm: Farm, first: Date, last: Date) -> Projection {
 
   // All that's cut from the paddocks reaches the store, and nothing else does.
   claim total_cut(result.paddocks) - total_cut(result.farm.paddocks)
-    == silage.total_received(result.store.cuts)
+    == total_received(result.store.cuts)
 
   // The report of a farm with no silage has nothing to leave out.
   claim if result.farm.silage is none {

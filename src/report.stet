@@ -2,9 +2,10 @@
 import time
 import unicode
 import ./amounts { Mass, kilogram }
+import ./farm { Farm }
 import ./names
 import ./paddock { Paddock }
-import ./projection { Farm, Projection }
+import ./projection { Projection }
 import ./silage { Run }
 
 const max_places = 8

@@ -1,6 +1,6 @@
 import ./amounts { Figure }
 import ./helpers { march }
-import ./projection { Farm, project }
+import ./projection { project }
 import ./seasons { MonthDay, Season }
 import ./silage { StoreSettings }
 

@@ -1,6 +1,7 @@
 // The silage store. Only this module can change what's in it.
 import time { Date }
 import ./amounts { Mass, kilogram }
+import ./dates { is_between }
 
 pub type Percent = Int where 0 <= it <= 100
 pub type WaitDays = Int where 0 <= it <= 365
@@ -112,10 +113,6 @@ pub fn Store.remaining(self) -> Mass {
 
 // The silage that was fed on an unbroken run of days, including both of these.
 pub data Run { from: Date, to: Date, amount: Mass }
-
-spec fn is_between(first: Date, date: Date, last: Date) -> Bool {
-  time.days_between(first, date) >= 0 and time.days_between(date, last) >= 0
-}
 
 // Whether there's a meal for each of these days, and the amount is their total.
 spec fn is_run(from: Date, to: Date, amount: Int, meals: [Meal]) -> Bool {
