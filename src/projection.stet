@@ -10,6 +10,8 @@ import ./rotation
 import ./seasons
 import ./silage { Store, total_fed, total_received }
 
+part projection/proof_facts
+
 pub type Projection {
   pub readonly farm: Farm,
   pub readonly first_day: Date,
@@ -21,15 +23,10 @@ pub type Projection {
   pub readonly store: Store,
   pub readonly days: ProofOnly<List<Day>>,
 }
-  claim @paddocks.size == @farm.paddocks.size
-  claim every at, paddock in @paddocks { paddock.is_same_field(@farm.paddocks[at]) }
-  claim if @herd_in is some(at) { at < @paddocks.size }
-  claim @store.today == @today
-  claim if @farm.silage is some(settings) {
-    @store.settings == settings
-  } else {
-    @store.settings.starting == 0
-  }
+  // These three only serve the proofs. The farmer's rules follow them.
+  claim @matches_farm()
+  claim @is_up_to_date()
+  claim @remembers_rests()
 
   // **Rest.** However the herd gets there, it's never back in a paddock too soon after any move out
   // of it, or after the farmer's own last grazing.
@@ -40,9 +37,7 @@ pub type Projection {
   }
 
   claim every move in @moves {
-    move.to < @paddocks.size
-      and (@farm.paddocks[move.to].rest_began is not some(began)
-        or is_long_enough(@farm, began, move.date))
+    @farm.paddocks[move.to].rest_began is not some(began) or is_long_enough(@farm, began, move.date)
   }
 
   // A cut begins a rest too, and the mower waits for a rest to end just as the herd does.
@@ -66,36 +61,17 @@ pub type Projection {
   }
 
   claim every cut in @store.cuts {
-    cut.paddock < @paddocks.size
-      and (@farm.paddocks[cut.paddock].rest_began is not some(began)
-        or is_long_enough(@farm, began, cut.date))
+    @farm.paddocks[cut.paddock].rest_began is not some(began)
+      or is_long_enough(@farm, began, cut.date)
   }
 
   // The moves are the herd's whole route, in order: each starts where the one before it ended.
   claim every at, move in @moves { move.from == position_after(@farm, @moves[..at]) }
   claim @herd_in == position_after(@farm, @moves)
 
-  // A paddock remembers the latest of the times that it was left or cut.
-  claim every cut in @store.cuts { rest_began_since(@paddocks[cut.paddock], cut.date) }
-  claim every move in @moves {
-    if move.from is some(from) {
-      from < @paddocks.size and rest_began_since(@paddocks[from], move.date)
-    }
-  }
-
-  claim every at, paddock in @paddocks {
-    if @farm.paddocks[at].rest_began is some(began) { rest_began_since(paddock, began) }
-  }
-
-  claim every paddock in @paddocks { not rest_began_after(paddock, @today) }
-  claim every move in @moves { time.days_between(move.date, @today) >= 0 }
-
   // The herd and the mower are never in one paddock on the same day.
   claim every cut in @store.cuts {
     @herd_in != cut.paddock or time.days_between(cut.date, @today) > 0
-  }
-  claim every move in @moves {
-    @herd_in == move.to or rest_began_since(@paddocks[move.to], move.date)
   }
 
 spec fn is_long_enough(farm: Farm, began: Date, returned: Date) -> Bool {
@@ -104,10 +80,6 @@ spec fn is_long_enough(farm: Farm, began: Date, returned: Date) -> Bool {
 
 spec fn position_after(farm: Farm, moves: [Move]) -> Size? {
   if moves.last() is some(move) { move.to } else { farm.herd_in }
-}
-
-spec fn rest_began_since(paddock: Paddock, date: Date) -> Bool {
-  paddock.rest_began is some(began) and time.days_between(date, began) >= 0
 }
 
 fn rest_began_after(paddock: Paddock, date: Date) -> Bool {
@@ -122,45 +94,6 @@ spec fn total_growth(farm: Farm, dates: [Date]) -> Int {
 // Whether the herd is in no paddock, or in one that has nothing above its residual.
 spec fn Projection.has_run_out(self) -> Bool {
   @herd_in is not some(at) or @paddocks[at].grass <= @paddocks[at].residual
-}
-
-// Whether the diary runs without a gap from the farm to the projection as it stands.
-spec fn Projection.matches_diary(self) -> Bool {
-  (every at, day in @days {
-    day.follows(
-      @farm,
-      diary.paddocks_after(@farm, @days[..at]),
-      diary.herd_after(@farm, @days[..at]),
-    )
-      and day.arrived == diary.arrival_after(@first_day, @days[..at])
-      and day.store.settings == @store.settings
-      and day.store.cuts == @days[..at].flat_map(earlier => earlier.cuts)
-      and day.store.meals == @days[..at].flat_map(earlier => earlier.meals)
-  })
-    and @paddocks == diary.paddocks_after(@farm, @days)
-    and @herd_in == diary.herd_after(@farm, @days)
-    and @arrived() == diary.arrival_after(@first_day, @days)
-    and @moves == @days.flat_map(day => day.moves)
-    and @store.cuts == @days.flat_map(day => day.cuts)
-    and @store.meals == @days.flat_map(day => day.meals)
-    and @shortfalls == @days.flat_map(day => day.shortfalls)
-}
-
-// The day so far, before any cutting, given how the projection stood this morning.
-spec fn Projection.day_since(self, morning: Projection) -> Day {
-  Day {
-    date: @today,
-    morning: morning.paddocks,
-    evening: @paddocks,
-    night: @paddocks,
-    woke_in: morning.herd_in,
-    arrived: morning.arrived(),
-    store: morning.store,
-    moves: @moves[min(morning.moves.size, @moves.size)..],
-    meals: @store.meals[min(morning.store.meals.size, @store.meals.size)..],
-    shortfalls: @shortfalls[min(morning.shortfalls.size, @shortfalls.size)..],
-    cuts: [],
-  }
 }
 
 fn Projection.rest_days(self) -> RestDays { seasons.on(@farm.rest, @today).value }
