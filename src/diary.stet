@@ -54,11 +54,15 @@ pub spec fn Day.keeps_the_rules(self, farm: Farm) -> Bool {
 }
 
 pub spec fn Day.feeds_the_herd(self, farm: Farm) -> Bool {
-  @has_no_trespass()
+  @grazes_by_the_rules(farm)
     and @hides_nothing(farm)
     and @has_no_false_alarm(farm)
     and @has_true_meals()
     and @has_no_needless_meal(farm)
+}
+
+pub spec fn Day.grazes_by_the_rules(self, farm: Farm) -> Bool {
+  @has_no_trespass()
     and @has_no_false_rest()
     and @has_true_moves()
     and @has_best_moves(farm)

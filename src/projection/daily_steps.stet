@@ -42,8 +42,7 @@ fn Projection.start_day(edit self, date: Date) {
   for edit paddock in @paddocks { paddock.grow(rate) }
 }
 
-// The herd moves on whenever it's hungry and its paddock is bare, so it may move several times.
-// It only gets silage once there's nowhere began to go.
+// The herd only gets silage once there's no grass that it may eat.
 fn Projection.feed_herd(edit self) {
   claim @day_since(old self).feeds_the_herd(@farm)
   claim @moves == old @moves + @day_since(old self).moves
@@ -53,52 +52,84 @@ fn Projection.feed_herd(edit self) {
   claim @today == old @today and @farm == old @farm and @store.cuts == old @store.cuts
   claim terminates
 
-  // If its stay is over but no other paddock can feed it today, it grazes on, and looks again
-  // tomorrow.
-  if @is_stay_over()
-      and @next_paddock() is some(fresh)
-      and @paddocks[fresh].spare_grass() >= @farm.daily_need {
-    @move_herd(fresh)
-  }
+  if @timed_move() is some(to) { @move_herd(to) }
+  var hunger = @graze_here(@farm.daily_need)
+  hunger = @graze_elsewhere(hunger, morning: proof_only(old self))
+  hunger -= @store.feed(hunger)
+  @record_shortfall(hunger)
+}
 
-  var hunger = @graze(@farm.daily_need)
+// Returns where `--max-stay` sends the herd this morning. It has to have had all its days, not
+// counting today, and the best paddock has to have a whole day's need. Otherwise it grazes on, and
+// looks again tomorrow.
+fn Projection.timed_move(self) -> Size? {
+  max_stay = try @farm.max_stay
+  if @herd_in is none or time.days_between(@arrived(), @today) < max_stay { return none }
+
+  best = try @next_paddock()
+  if @paddocks[best].spare_grass() >= @farm.daily_need { best } else { none }
+}
+
+// Grazes the paddock that the herd is in, and returns how much it still wants.
+fn Projection.graze_here(edit self, wanted: Mass) -> Mass {
+  claim every at, paddock in @paddocks { @herd_in == at or paddock == (old @paddocks)[at] }
+
+  at = @herd_in else return wanted
+  wanted - @paddocks[at].graze(wanted)
+}
+
+// Moves the herd and grazes, as often as it takes to feed it or until there's nowhere to go.
+// Returns how much it still wants.
+fn Projection.graze_elsewhere(edit self, wanted: Mass, morning: ProofOnly<Projection>) -> Mass {
+  proved require @has_grazed_since(morning, wanted)
+  claim @has_grazed_since(morning, result)
+  claim result == 0 or @next_paddock() is none
+  claim terminates
+
+  var hunger = wanted
   while hunger > 0 {
-    invariant total_eaten(@paddocks) + hunger == total_eaten(old @paddocks) + @farm.daily_need
+    // These are the parts of `has_grazed_since`, which the prover has to take one at a time.
+    invariant total_eaten(@paddocks) + hunger == total_eaten(morning.paddocks) + @farm.daily_need
     invariant hunger == 0 or @has_run_out()
-    invariant @moves == old @moves + @day_since(old self).moves
-    invariant @day_since(old self).has_no_trespass()
-    invariant @day_since(old self).has_no_false_rest()
-    invariant @day_since(old self).has_true_moves()
-    invariant @day_since(old self).has_best_moves(@farm)
-    invariant @day_since(old self).has_no_needless_move(@farm)
-    invariant @day_since(old self).has_no_starving_move(@farm)
-    invariant @day_since(old self).has_no_overstay(@farm)
-    invariant @herd_in == @day_since(old self).slept_in()
-
-    // Each paddock is either as it was this morning, or bare, or the one that the herd is in, or
-    // resting since the herd was moved on.
-    invariant every at, paddock in @paddocks {
-      if diary.has_been_in(old @herd_in, @day_since(old self).moves, at) {
-        @herd_in == at or paddock.grass <= paddock.residual or paddock.rest_began == @today
-      } else {
-        paddock == (old @paddocks)[at]
-      }
-    }
-
+    invariant @moves == morning.moves + @day_since(morning).moves
+    invariant @day_since(morning).has_no_trespass()
+    invariant @day_since(morning).has_no_false_rest()
+    invariant @day_since(morning).has_true_moves()
+    invariant @day_since(morning).has_best_moves(@farm)
+    invariant @day_since(morning).has_no_needless_move(@farm)
+    invariant @day_since(morning).has_no_starving_move(@farm)
+    invariant @day_since(morning).has_no_overstay(@farm)
+    invariant @herd_in == @day_since(morning).slept_in()
+    invariant @has_nothing_to_return_to(morning)
     decreases hunger
 
     next = @next_paddock() else break
-    prove every at, paddock in old @paddocks {
-      diary.has_been_in(old @herd_in, @day_since(old self).moves, at)
+    prove every at, paddock in morning.paddocks {
+      diary.has_been_in(morning.herd_in, @day_since(morning).moves, at)
         or (@herd_in != at and @paddocks[at] == paddock)
     }
 
     @move_herd(next)
-    hunger = @graze(hunger)
+    hunger = @graze_here(hunger)
   }
 
-  hunger -= @store.feed(hunger)
+  hunger
+}
+
+fn Projection.record_shortfall(edit self, hunger: Mass) {
   if hunger > 0 { @shortfalls.push(Shortfall { date: @today, amount: hunger }) }
+}
+
+// Leaves one paddock, whose rest begins, for another.
+fn Projection.move_herd(edit self, to: Size) {
+  // **Best move.** The herd only moves to the best paddock, and only once it has run out, or has
+  // had its days and would find a whole day's need there.
+  proved require @next_paddock() == to
+  proved require @has_run_out() or @timed_move() == to
+
+  if @herd_in is some(from) { @paddocks[from].start_rest(@today) }
+  @moves.push(Move { date: @today, from: @herd_in, to, spare_grass: @paddocks[to].spare_grass() })
+  @herd_in = to
 }
 
 // Whether the herd is in no paddock, or in one that has nothing above its residual.
@@ -111,34 +142,8 @@ fn Projection.rest_days(self) -> RestDays { seasons.on(@farm.rest, @today).value
 // The herd's first day in its paddock. If it hasn't moved, that's the projection's first day.
 fn Projection.arrived(self) -> Date { @moves.last()?.date else @first_day }
 
-// Whether the herd has had all its days in the paddock that it's in, not counting today.
-fn Projection.is_stay_over(self) -> Bool {
-  max_stay = @farm.max_stay else return false
-  @herd_in is not none and time.days_between(@arrived(), @today) >= max_stay
-}
-
 fn Projection.next_paddock(self) -> Size? {
   rotation.best_paddock(@paddocks, @today, @rest_days(), @herd_in)
-}
-
-// Leaves one paddock, whose rest begins, for another.
-fn Projection.move_herd(edit self, to: Size) {
-  // **Best move.** The herd only moves once it has run out or had its days, and only to the best
-  // paddock.
-  proved require @has_run_out() or @is_stay_over()
-  proved require @next_paddock() == to
-
-  if @herd_in is some(from) { @paddocks[from].start_rest(@today) }
-  @moves.push(Move { date: @today, from: @herd_in, to, spare_grass: @paddocks[to].spare_grass() })
-  @herd_in = to
-}
-
-// Grazes the paddock that the herd is in, and returns how much it still wants.
-fn Projection.graze(edit self, wanted: Mass) -> Mass {
-  claim every at, paddock in @paddocks { @herd_in == at or paddock == (old @paddocks)[at] }
-
-  at = @herd_in else return wanted
-  wanted - @paddocks[at].graze(wanted)
 }
 
 fn Projection.cut_surplus(edit self) {

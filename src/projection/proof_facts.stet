@@ -82,3 +82,29 @@ spec fn Projection.day_since(self, morning: Projection) -> Day {
     cuts: [],
   }
 }
+
+// Whether the herd has kept the day's rules since this morning, and its grazing has left it this
+// hungry. This holds each time that it finishes in a paddock.
+spec fn Projection.has_grazed_since(self, morning: Projection, hunger: Int) -> Bool {
+  day = @day_since(morning)
+  @farm == morning.farm
+    and @today == morning.today
+    and @moves == morning.moves + day.moves
+    and @herd_in == day.slept_in()
+    and total_eaten(@paddocks) + hunger == total_eaten(morning.paddocks) + @farm.daily_need
+    and (hunger == 0 or @has_run_out())
+    and day.grazes_by_the_rules(@farm)
+    and @has_nothing_to_return_to(morning)
+}
+
+// Whether each paddock that the herd has left since this morning is bare, or resting since the herd
+// was moved on. Those that it hasn't been in are as they were.
+spec fn Projection.has_nothing_to_return_to(self, morning: Projection) -> Bool {
+  @paddocks.size == morning.paddocks.size and every at, paddock in @paddocks {
+    if diary.has_been_in(morning.herd_in, @day_since(morning).moves, at) {
+      @herd_in == at or paddock.grass <= paddock.residual or paddock.rest_began == @today
+    } else {
+      paddock == morning.paddocks[at]
+    }
+  }
+}
