@@ -164,6 +164,20 @@ test "a table can't be ambiguous, or name a day that doesn't exist" {
   expect fault(:cutting, "2,30,") == "2: there's no day 30 in month 2"
 }
 
+test "of several faults, totals and bad cells come first by line, and other names after them" {
+  totals = "name: can't be Total, which marks a row of totals"
+  bad_cell = "cover_kg_ha: must be 0 to 10000000"
+  expect fault(:paddocks, "Total,1,-1,4,") == "2: {totals}"
+  expect fault(:paddocks, "A,1,-1,4,\nTotal,1,1,4,") == "2: {bad_cell}"
+  expect fault(:paddocks, "-,1,1,4,\nTotal,1,1,4,") == "3: {totals}"
+  expect fault(:paddocks, "-,1,1,4,\nA,1,-1,4,") == "3: {bad_cell}"
+  expect read_with(:herd, "name,count,appetite_kg,\nTotal,1,200,15\n") fails BadSheet {
+    sheet: :herd,
+    line: 2,
+    message: totals,
+  }
+}
+
 // Changes one byte of a good file, or cuts the file off there.
 test "a damaged file is read or refused, and never causes a panic" (
   sheet: Sheet,

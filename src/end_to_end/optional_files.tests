@@ -38,6 +38,15 @@ test "Silage.csv isn't passed over" with scenarios {
   })
 }
 
+test "Cutting.csv is refused for its capitals before it's refused for having no silage.csv"
+    with scenarios {
+  with_farm(small_farm, () => {
+    write_file("farm/Cutting.csv", "")
+    expect run_command(three_days)
+      == refusal("cutting.csv: found as Cutting.csv, but its name must be in lower case")
+  })
+}
+
 test "in any capitals, an optional file is read or refused, and never passed over" (
   is_cutting: Bool,
   capitals: u16,
