@@ -1,4 +1,5 @@
-// Reads a farm from its CSV files. Every value is checked here, as it comes in.
+// Reads a farm from its CSV files. Each file's own rules are here, and sheets.stet has those that
+// they all share. Every value is checked as it comes in.
 import csv
 import time { Date }
 import ./amounts { Conversion, Figure, Mass, Number, max_figure, weigh }
@@ -6,19 +7,8 @@ import ./farm { Farm, RestDays }
 import ./names
 import ./paddock { Paddock }
 import ./seasons { MonthDay, Season, Seasons }
+import ./sheets { Sheet, read_checked_rows, read_only_row, read_rows, refuse }
 import ./silage { Percent, StoreSettings, WaitDays }
-
-pub type Sheet = paddocks | herd | conversion | growth | rest | silage | cutting
-
-pub fn Sheet.file_name(self) -> Text { "{@name}.csv" }
-
-// `line` is none if the fault is in the file as a whole.
-pub data BadSheet { sheet: Sheet, line: Int?, message: Text }
-
-pub fn BadSheet.describe(self) -> Text {
-  line = @line else return "{@sheet.file_name()}: {@message}"
-  "{@sheet.file_name()}, line {line}: {@message}"
-}
 
 type Area = Number where 0 < it <= max_figure
 type HeadCount = Int where 0 <= it <= max_figure
@@ -46,67 +36,37 @@ RestRow is csv.Csv
 SilageRow is csv.Csv
 CuttingRow is csv.Csv
 
-fn refuse(sheet: Sheet, line: Int?, message: Str) -> never {
-  fail BadSheet { sheet, line, message }
-}
-
-// Returns each row with its line number. There's always at least one.
-fn read_rows<T: csv.Csv + Owned>(sheet: Sheet, text: Str) -> List<(Int, T)> {
-  rows = decode_rows<T>(sheet, text) catch e {
-    match e {
-      csv.ParseError(bad) => refuse(sheet, bad.line, "{bad.kind.message()}")
-      csv.RecordError(bad) => refuse(sheet, bad.line, "{bad.column}: {bad.message}")
-      BadSheet(bad) => fail bad
-    }
-  }
-
-  if rows.is_empty() { refuse(sheet, none, "there are no rows") }
-  rows
-}
-
-fn decode_rows<T: csv.Csv + Owned>(sheet: Sheet, text: Str) -> List<(Int, T)> {
-  var reader = csv.named_reader(text, ',')
-  reader.rename_columns(name => name.trim().lower_ascii())
-  for column in csv.column_names<T>() {
-    if not reader.names.has(column) { refuse(sheet, none, "there's no column called {column}") }
-  }
-
-  var rows = List<(Int, T)>()
-  while reader.next() {
-    if reader.row.all(cell => cell.is_blank()) { continue }  // A spreadsheet's empty row.
-    check_row(sheet, reader)
-    rows.push((reader.line, reader.decode<T>(csv.RecordOptions { trim_cells: true })))
-  }
-
-  rows
-}
-
-// Refuses a row that could be decoded, but doesn't mean what it would be taken for.
-fn check_row(sheet: Sheet, reader: csv.Reader) {
-  if sheet is :paddocks | :herd and reader.get("name") is some(name) and names.marks_totals(name) {
-    refuse(sheet, reader.line, "name: can't be {names.tidy(name)}, which marks a row of totals")
-  }
-
-  // A comma inside a number pushes the later cells along, into any spare column.
-  for at, cell in reader.row {
-    if reader.names[at].is_blank() and not cell.is_blank() {
-      refuse(sheet, reader.line, "column {at + 1} has no heading, so its cell must be blank")
-    }
-  }
-}
-
 fn read_conversion(text: Str) -> Conversion {
   claim if read_rows<ConversionRow>(:conversion, text) returns [(_, row)] {
     succeeds and result.cover_per_cm == row.kg_ha_per_cm and result.base_cover == row.base_kg_ha
   }
 
-  rows = read_rows<ConversionRow>(:conversion, text)
-  if rows.get(1) is some((line, _)) {
-    refuse(:conversion, line, "there can only be one conversion")
+  row = read_only_row<ConversionRow>(:conversion, text, noun: "conversion")
+  Conversion { cover_per_cm: row.kg_ha_per_cm, base_cover: row.base_kg_ha }
+}
+
+// Reads a list of paddocks or animals. A row of totals would be taken for one more, so it's
+// refused, whatever its other cells hold.
+fn read_named_rows<T: csv.Csv + Owned>(sheet: Sheet, text: Str) -> List<(Int, T)> {
+  read_checked_rows<T>(sheet, text, reader => {
+    if reader.get("name") is some(name) and names.marks_totals(name) {
+      refuse(sheet, reader.line, "name: can't be {names.tidy(name)}, which marks a row of totals")
+    }
+  })
+}
+
+// Refuses a name that wouldn't tell its paddock apart in the report. `keys` has those of the
+// paddocks above it, and gains this one's.
+fn check_paddock_name(name: Str, line: Int, edit keys: Set<Text>) {
+  key = names.key(name)
+  if key.is_empty() { refuse(:paddocks, line, "name: can't be blank") }
+  if key == names.key(names.no_paddock) {
+    refuse(:paddocks, line, "name: can't be {name}, which the report uses")
   }
 
-  (_, row) = rows[0]
-  Conversion { cover_per_cm: row.kg_ha_per_cm, base_cover: row.base_kg_ha }
+  if not keys.add(key) {
+    refuse(:paddocks, line, "there's already a paddock called {name}")
+  }
 }
 
 // Whether this is the row's paddock, before anything has grown or been eaten. Its residual is its
@@ -124,7 +84,7 @@ spec fn PaddockRow.describes(self, paddock: Paddock, conversion: Conversion) -> 
 
 fn read_paddocks(text: Str, conversion: Conversion, first_day: Date) -> List<Paddock> {
   // Each row becomes one paddock, in the order listed.
-  claim if succeeds and read_rows<PaddockRow>(:paddocks, text) returns rows {
+  claim if succeeds and read_named_rows<PaddockRow>(:paddocks, text) returns rows {
     result.size == rows.size
       and every at, paddock in result { rows[at].1.describes(paddock, conversion) }
   }
@@ -135,18 +95,9 @@ fn read_paddocks(text: Str, conversion: Conversion, first_day: Date) -> List<Pad
   }
 
   var paddocks = List<Paddock>(), keys = Set<Text>()
-  for (line, row) in read_rows<PaddockRow>(:paddocks, text) {
+  for (line, row) in read_named_rows<PaddockRow>(:paddocks, text) {
     name = names.tidy(row.name)
-    key = names.key(name)
-    if key.is_empty() { refuse(:paddocks, line, "name: can't be blank") }
-    if names.is_reserved(name) {
-      refuse(:paddocks, line, "name: can't be {name}, which the report uses")
-    }
-
-    if not keys.add(key) {
-      refuse(:paddocks, line, "there's already a paddock called {name}")
-    }
-
+    check_paddock_name(name, line, edit keys)
     if row.last_grazed is some(date) and date > first_day {
       refuse(:paddocks, line, "last_grazed: can't be after the first day, {first_day}")
     }
@@ -163,12 +114,12 @@ fn read_paddocks(text: Str, conversion: Conversion, first_day: Date) -> List<Pad
 
 fn read_daily_need(text: Str) -> Mass {
   // Every animal's appetite is counted once. A Mass has four more decimal places than a Figure.
-  claim if read_rows<HerdRow>(:herd, text) returns rows {
+  claim if read_named_rows<HerdRow>(:herd, text) returns rows {
     succeeds and result == rows.sum(((_, row)) => row.count * row.appetite_kg.units * 10_000)
   }
 
   var need: Mass = 0
-  for (_, row) in read_rows<HerdRow>(:herd, text) {
+  for (_, row) in read_named_rows<HerdRow>(:herd, text) {
     need += weigh(Number(row.count), row.appetite_kg)
   }
 
@@ -242,10 +193,7 @@ fn read_silage(text: Str) -> StoreSettings {
     }
   }
 
-  rows = read_rows<SilageRow>(:silage, text)
-  if rows.get(1) is some((line, _)) { refuse(:silage, line, "there can only be one row") }
-
-  (_, row) = rows[0]
+  row = read_only_row<SilageRow>(:silage, text, noun: "row")
   StoreSettings {
     starting: weigh(1, row.store_kg),
     loss_percent: row.loss_percent,

@@ -1,5 +1,6 @@
 import ./amounts { kilogram }
 import ./helpers { capitalize }
+import ./sheets { BadSheet }
 
 const first_day = Date { year: 2027, month: 3, day: 1 }
 

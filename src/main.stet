@@ -6,9 +6,10 @@ import io
 import system
 import time
 import ./farm { Farm, StayDays }
-import ./farm_files { BadSheet, Sheet }
+import ./farm_files
 import ./projection
 import ./report
+import ./sheets { BadSheet, Sheet }
 
 // Projects grass growth and herd moves day by day, and reports any shortfall of feed. FARM is a
 // folder with paddocks.csv, herd.csv, conversion.csv, growth.csv and rest.csv. For silage, add

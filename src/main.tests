@@ -143,7 +143,7 @@ fn check_report(world: World) {
   start_in = world.first_field().map(at => "--start-in {model.name_of(at)}") else ""
   max_stay = world.max_stay.map(days => "--max-stay {days}") else ""
   scenarios.run(main, autostart: false, () => {
-    for sheet in farm_files.Sheet.all {
+    for sheet in Sheet.all {
       if world.has(sheet) { write_file("farm/{sheet.name}.csv", world.file(sheet)) }
     }
 

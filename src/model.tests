@@ -5,8 +5,9 @@
 // The model counts a file's figures in ten-thousandths, and a weight in the product of two of them.
 import time { Date }
 import ./farm { StayDays }
-import ./farm_files { BadSheet, Sheet }
+import ./farm_files
 import ./projection { project }
+import ./sheets { BadSheet, Sheet }
 
 const one = 10_000
 pub const kilogram = one * one

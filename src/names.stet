@@ -30,8 +30,6 @@ pub fn key(name: Str) -> Text {
   unicode.name_key(unicode.words(legible).join(" "))
 }
 
-pub fn is_reserved(name: Str) -> Bool { key(name) == key(total) or key(name) == key(no_paddock) }
-
 const keys_of_totals: List<Text> = ["total", "totals", "subtotal", "grand total", "sum"]
 
 // Whether a spreadsheet's row of totals would have this name.

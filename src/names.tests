@@ -1,9 +1,10 @@
 // Draws paddocks' names from awkward pieces, and reads the report as a farmer would see it.
 import time { Date }
 import ./farm { Farm }
-import ./farm_files { BadSheet }
+import ./farm_files
 import ./projection { project }
 import ./report
+import ./sheets { BadSheet }
 
 const today = Date { year: 2027, month: 3, day: 1 }
 
