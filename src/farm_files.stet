@@ -212,12 +212,19 @@ fn read_cutting(text: Str) -> Seasons<Figure?> {
   read_seasons<CuttingRow, Figure?>(:cutting, text, row => (row.month, row.day, row.cut_at_kg_ha))
 }
 
+// Whether a farm has one of the optional files. It may only have that name in other capitals.
+pub type Presence = present | absent | misnamed(Text)
+
+fn refuse_misnamed(sheet: Sheet, found: Str) -> never {
+  refuse(sheet, none, "found as {found}, but its name must be in lower case")
+}
+
 // Returns the farm on the morning of `first_day`. `text_of` gives each file's contents, and
-// `is_there` says whether the farm has one of the optional files.
+// `presence_of` looks for the optional ones.
 pub fn read_farm<E>(
   first_day: Date,
   text_of: fn(Sheet) -> Text fails E,
-  is_there: fn(Sheet) -> Bool fails E,
+  presence_of: fn(Sheet) -> Presence fails E,
 ) -> Farm {
   conversion = read_conversion(text_of(:conversion))
   var farm = Farm {
@@ -227,13 +234,22 @@ pub fn read_farm<E>(
     rest: read_rest(text_of(:rest)),
   }
 
-  if is_there(:silage) { farm.silage = read_silage(text_of(:silage)) }
-  if is_there(:cutting) {
-    if farm.silage is none {
-      refuse(:cutting, none, "there's no silage.csv to store the cuts")
-    }
+  match presence_of(:silage) {
+    :absent => {}
+    :misnamed(found) => refuse_misnamed(:silage, found)
+    :present => farm.silage = read_silage(text_of(:silage))
+  }
 
-    farm.cutting = read_cutting(text_of(:cutting))
+  match presence_of(:cutting) {
+    :absent => {}
+    :misnamed(found) => refuse_misnamed(:cutting, found)
+    :present => {
+      if farm.silage is none {
+        refuse(:cutting, none, "there's no silage.csv to store the cuts")
+      }
+
+      farm.cutting = read_cutting(text_of(:cutting))
+    }
   }
 
   farm

@@ -31,7 +31,7 @@ fn read_with(changed: Sheet, text: Str) -> Farm {
   read_farm(
     first_day,
     sheet => if sheet == changed { "{text}" } else { good_text(sheet) },
-    _ => true,
+    _ => :present,
   )
 }
 
@@ -45,7 +45,7 @@ fn fault(sheet: Sheet, rows: Str) -> Text {
 }
 
 test "every column reaches the farm" {
-  expect read_farm(first_day, good_text, _ => true) == Farm {
+  expect read_farm(first_day, good_text, _ => :present) == Farm {
     paddocks: [
       Paddock("Top", 2.5, cover: 2400, residual_cover: 500),
       Paddock("Mill, east", 1, cover: 1800, residual_cover: 750, last_grazed: first_day),

@@ -6,7 +6,7 @@ import io
 import system
 import time
 import ./farm { Farm, StayDays }
-import ./farm_files
+import ./farm_files { Presence }
 import ./projection
 import ./report
 import ./sheets { BadSheet, Sheet }
@@ -33,21 +33,16 @@ Options is cli.Cli {
 const bad_input: u8 = 2
 const lost_output: u8 = 3
 
-// Whether the farm has this optional file. Fails if it only has the name in other capitals.
-fn has_sheet(folder: Path, sheet: Sheet) -> Bool {
+fn presence_of(folder: Path, sheet: Sheet) -> Presence {
   wanted = sheet.file_name()
 
   // A broken link exists, so it's refused. Reading it would only say that it's missing.
-  if io.exists("{folder}/{wanted}") { return true }
+  if io.exists("{folder}/{wanted}") { return :present }
 
   // A folder may let its files be read without letting them be listed, and is still a good farm.
-  listed = io.list_names(folder) catch io.Error { reason: :denied, .. } { return false }
-  found = listed.first_where(name => name.equals_no_case_ascii(wanted)) else return false
-  fail BadSheet {
-    sheet,
-    line: none,
-    message: "found as {found}, but its name must be in lower case",
-  }
+  listed = io.list_names(folder) catch io.Error { reason: :denied, .. } { return :absent }
+  found = listed.first_where(name => name.equals_no_case_ascii(wanted)) else return :absent
+  :misnamed(found)
 }
 
 fn read_farm(options: Options) -> Farm {
@@ -55,7 +50,7 @@ fn read_farm(options: Options) -> Farm {
   farm_files.read_farm(
     options.from,
     sheet => io.read_text("{folder}/{sheet.file_name()}"),
-    sheet => has_sheet(folder, sheet),
+    sheet => presence_of(folder, sheet),
   )
 }
 
@@ -80,7 +75,7 @@ fn main() -> u8 {
   }
 
   farm.max_stay = options.max_stay
-  text = report.write(projection.project(farm, options.from, options.to), options.from)
+  text = report.write(projection.project(farm, options.from, options.to))
   io.with_stdout(print => print(text)) catch e {
     return complain(lost_output, "the report is incomplete: {e.unquoted()}")
   }

@@ -366,7 +366,11 @@ pub fn World.file(self, sheet: Sheet) -> Text {
 }
 
 fn World.actual(self) -> Outcome {
-  var farm = farm_files.read_farm(@date(0), sheet => @file(sheet), sheet => @has(sheet))
+  var farm = farm_files.read_farm(
+    @date(0),
+    sheet => @file(sheet),
+    sheet => if @has(sheet) { :present } else { :absent },
+  )
   farm.herd_in = @first_field().map(at => Size(at))
   farm.max_stay = @max_stay.map(days => StayDays(days))
   projection = project(farm, @date(0), @date(day_count - 1))

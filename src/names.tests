@@ -41,7 +41,7 @@ fn farm_with(names: [Text]) -> Farm {
       :rest => "month,day,rest_days\n1,1,0\n"
       :silage | :cutting => panic("the farm has no silage")
     },
-    _ => false,
+    _ => :absent,
   )
 }
 
@@ -65,7 +65,7 @@ test "every paddock can be told apart in the report, and found by the name shown
     return
   }
 
-  text = report.write(project(farm, today, today), today)
+  text = report.write(project(farm, today, today))
   lines = text.lines()
   moves_at = lines.find("Moves") else panic("every report has that heading")
   grass_at = lines.find("Grass, in kg") else panic("every report has that heading")
@@ -128,6 +128,6 @@ test "names that differ only in their gaps are one paddock" (one: Spacing, other
 }
 
 test "the report shows each run of tabs and line breaks as one space" (spacing: Spacing) {
-  text = report.write(project(farm_with([spacing.name(as_typed)]), today, today), today)
+  text = report.write(project(farm_with([spacing.name(as_typed)]), today, today))
   expect text.count(spacing.name(as_reported)) == 2  // In the moves, and in the balance.
 }

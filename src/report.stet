@@ -247,7 +247,7 @@ fn shortfalls(projection: Projection, places: Places) -> Text {
   }
 
   proof total_fits(projection.shortfalls, shortfall => shortfall.amount, places)
-  rows.push(["Total", kg(total_short(projection), places)])
+  rows.push([names.total, kg(total_short(projection), places)])
   unicode.format_table(rows, [:left, :right])
 }
 
@@ -364,7 +364,7 @@ fn silage_balance(projection: Projection, places: Places) -> Text {
   unicode.format_table(rows, [:right, :right, :right, :right, :right])
 }
 
-pub fn write(projection: Projection, first_day: time.Date) -> Text {
+pub fn write(projection: Projection) -> Text {
   proved require silage.are_in_order(projection.store.meals)
 
   runs = silage.runs_of(projection.store.meals)
@@ -372,7 +372,7 @@ pub fn write(projection: Projection, first_day: time.Date) -> Text {
   need = kg(projection.farm.daily_need, places)
   has_silage = projection.farm.silage is not none
   var parts: List<Text> = [
-    "From {first_day} to {projection.today}, the herd needs {need} kg a day.\n{verdict(projection, places)}",
+    "From {projection.first_day} to {projection.today}, the herd needs {need} kg a day.\n{verdict(projection, places)}",
     "Moves\n{moves(projection, places)}",
   ]
   if has_silage {

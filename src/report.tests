@@ -21,7 +21,7 @@ fn report_on(
     cutting: if cut_at is none { none } else { [Season { starts, value: cut_at }] },
   }
 
-  write(project(farm, march(1), march(days)), march(1))
+  write(project(farm, march(1), march(days)))
 }
 
 fn field(name: Str, area_ha: Figure, cover: Figure) -> Paddock {
@@ -124,8 +124,8 @@ test "only the amounts that are shown decide the decimal places" {
     silage: StoreSettings { starting: 500 * kilogram, loss_percent: 0, wait_days: 0 },
   }
 
-  expect write(project(farm, march(1), march(2)), march(1)).contains("2027-03-02     195\n")
-  expect write(project(farm, march(1), march(3)), march(1)).contains("2027-03-03   292.5\n")
+  expect write(project(farm, march(1), march(2))).contains("2027-03-02     195\n")
+  expect write(project(farm, march(1), march(3))).contains("2027-03-03   292.5\n")
 }
 
 test "a cut can be ready after the year 9999" {
