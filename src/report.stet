@@ -8,6 +8,55 @@ import ./paddock { Paddock }
 import ./projection { Projection }
 import ./silage { Run }
 
+// The amounts that the grass table can show for a paddock.
+table Column | heading: Str {
+  starting   | "Starting"
+  grown      | "Grown"
+  eaten      | "Eaten"
+  cut        | "Cut"
+  remaining  | "Remaining"
+  residual   | "Residual"
+}
+
+fn Column.amount(self, paddock: Paddock) -> Mass {
+  match self {
+    :starting => paddock.starting
+    :grown => paddock.grown
+    :eaten => paddock.eaten
+    :cut => paddock.cut
+    :remaining => paddock.grass
+    :residual => paddock.residual
+  }
+}
+
+table Section    | heading: Str {
+  moves          | "Moves"
+  cuts           | "Cuts"
+  silage_fed     | "Silage fed"
+  shortfalls     | "Shortfalls"
+  grass_balance  | "Grass, in kg"
+  silage_balance | "Silage, in kg"
+}
+
+// All that silage changes in a report. `food` is the verdict's word for what the herd lives on.
+data Layout { food: Text, sections: List<Section>, columns: List<Column> }
+
+fn layout_for(farm: Farm) -> Layout {
+  if farm.silage is none {
+    Layout {
+      food: "grass",
+      sections: [:moves, :shortfalls, :grass_balance],
+      columns: [:starting, :grown, :eaten, :remaining, :residual],
+    }
+  } else {
+    Layout {
+      food: "feed",
+      sections: [:moves, :cuts, :silage_fed, :shortfalls, :grass_balance, :silage_balance],
+      columns: [:starting, :grown, :eaten, :cut, :remaining, :residual],
+    }
+  }
+}
+
 const max_places = 8
 
 type Places = Int where 0 <= it <= max_places
@@ -36,9 +85,13 @@ spec fn all_fit(projection: Projection, places: Places) -> Bool {
     and (every shortfall in projection.shortfalls { fits(shortfall.amount, places) })
     and fits(projection.store.settings.starting, places)
     and (every cut in projection.store.cuts { fits(cut.amount, places) and fits(cut.lost, places) })
-    and every paddock in projection.paddocks {
-      every amount in balance_of(paddock) { fits(amount, places) }
-    }
+    and paddocks_fit(projection.paddocks, places)
+}
+
+spec fn paddocks_fit(paddocks: [Paddock], places: Places) -> Bool {
+  every paddock in paddocks {
+    every column in Column.all { fits(column.amount(paddock), places) }
+  }
 }
 
 // The report only shows a run's total, which may need fewer places than its meals do.
@@ -51,7 +104,9 @@ fn are_enough(projection: Projection, runs: [Run], places: Places) -> Bool {
 
   step = last_digit(places)
   projection.farm.daily_need % step == 0
-    and projection.paddocks.all(paddock => balance_of(paddock).all(amount => amount % step == 0))
+    and projection.paddocks.all(
+      paddock => Column.all.all(column => column.amount(paddock) % step == 0)
+    )
     and projection.moves.all(move => move.spare_grass % step == 0)
     and projection.shortfalls.all(shortfall => shortfall.amount % step == 0)
     and projection.store.settings.starting % step == 0
@@ -97,7 +152,8 @@ fn total_short(projection: Projection) -> Mass {
   projection.shortfalls.sum(shortfall => shortfall.amount)
 }
 
-fn verdict(projection: Projection, places: Places) -> Text {
+fn verdict(projection: Projection, layout: Layout, places: Places) -> Text {
+  proved require layout == layout_for(projection.farm)
   proved require all_fit(projection, places)
 
   // **Nothing hidden.** The farmer is told that the feed lasts just when there's no shortfall.
@@ -106,12 +162,12 @@ fn verdict(projection: Projection, places: Places) -> Text {
   claim result.starts_with("The feed lasts")
     == (projection.shortfalls.is_empty() and projection.farm.silage is not none)
 
-  feed: Str = if projection.farm.silage is none { "grass" } else { "feed" }
-  first = projection.shortfalls.first() else return "The {feed} lasts, with no shortfall.\n"
+  food = layout.food
+  first = projection.shortfalls.first() else return "The {food} lasts, with no shortfall.\n"
   days = projection.shortfalls.size.with_noun("day", "days")
   proof total_fits(projection.shortfalls, shortfall => shortfall.amount, places)
   total = kg(total_short(projection), places)
-  "The {feed} first runs short on {first.date}. In all, it's {total} kg short over {days}.\n"
+  "The {food} first runs short on {first.date}. In all, it's {total} kg short over {days}.\n"
 }
 
 fn moves(projection: Projection, places: Places) -> Text {
@@ -251,25 +307,6 @@ fn shortfalls(projection: Projection, places: Places) -> Text {
   unicode.format_table(rows, [:left, :right])
 }
 
-fn balance_of(paddock: Paddock) -> [Mass; 6] {
-  [paddock.starting, paddock.grown, paddock.eaten, paddock.cut, paddock.grass, paddock.residual]
-}
-
-fn total_balance(paddocks: [Paddock]) -> [Mass; 6] {
-  // **Balance.** The totals balance, as each paddock's amounts do.
-  claim result is [starting, grown, eaten, cut, remaining, _]
-    and starting + grown - eaten - cut == remaining
-
-  [
-    paddocks.sum(paddock => paddock.starting),
-    paddocks.sum(paddock => paddock.grown),
-    paddocks.sum(paddock => paddock.eaten),
-    paddocks.sum(paddock => paddock.cut),
-    paddocks.sum(paddock => paddock.grass),
-    paddocks.sum(paddock => paddock.residual),
-  ]
-}
-
 // Whether the row shows what these paddocks add up to. It only has their cuts if there's silage.
 spec fn shows_balance(row: [Text], paddocks: [Paddock], farm: Farm, places: Places) -> Bool {
   row is [_, starting, grown, eaten, .., remaining, residual]
@@ -285,26 +322,33 @@ spec fn shows_balance(row: [Text], paddocks: [Paddock], farm: Farm, places: Plac
     and shows(residual, paddocks.sum(paddock => paddock.residual), places)
 }
 
-fn balance_row(name: Str, paddocks: [Paddock], farm: Farm, places: Places) -> List<Text> {
-  proved require every paddock in paddocks {
-    every amount in balance_of(paddock) { fits(amount, places) }
-  }
-
-  claim shows_balance(result, paddocks, farm, places) and result[0] == name
-
-  proof total_fits(paddocks, paddock => paddock.starting, places)
-  proof total_fits(paddocks, paddock => paddock.grown, places)
-  proof total_fits(paddocks, paddock => paddock.eaten, places)
-  proof total_fits(paddocks, paddock => paddock.cut, places)
-  proof total_fits(paddocks, paddock => paddock.grass, places)
-  proof total_fits(paddocks, paddock => paddock.residual, places)
-  [starting, grown, eaten, cut, remaining, residual] = total_balance(paddocks)
-  var row: List<Text> = [name, kg(starting, places), kg(grown, places), kg(eaten, places)]
-  if farm.silage is not none { row.push(kg(cut, places)) }
-  row + [kg(remaining, places), kg(residual, places)]
+// **Balance.** The grass table's totals balance, as each paddock's amounts do.
+pub proof fn totals_balance(paddocks: [Paddock]) {
+  claim paddocks.sum(paddock => paddock.starting)
+      + paddocks.sum(paddock => paddock.grown)
+      - paddocks.sum(paddock => paddock.eaten)
+      - paddocks.sum(paddock => paddock.cut)
+    == paddocks.sum(paddock => paddock.grass)
 }
 
-fn balance(projection: Projection, places: Places) -> Text {
+fn balance_row(name: Str, paddocks: [Paddock], columns: [Column], places: Places) -> List<Text> {
+  proved require paddocks_fit(paddocks, places)
+  claim result.size == columns.size + 1 and result[0] == name
+  claim every at, column in columns {
+    shows(result[at + 1], paddocks.sum(paddock => column.amount(paddock)), places)
+  }
+
+  var row: List<Text> = [name]
+  for column in columns {
+    proof total_fits(paddocks, paddock => column.amount(paddock), places)
+    row.push(kg(paddocks.sum(paddock => column.amount(paddock)), places))
+  }
+
+  row
+}
+
+fn grass_balance(projection: Projection, layout: Layout, places: Places) -> Text {
+  proved require layout == layout_for(projection.farm)
   proved require all_fit(projection, places)
 
   claim unicode.format_table returned result
@@ -319,15 +363,21 @@ fn balance(projection: Projection, places: Places) -> Text {
       }
   }
 
-  var headings: List<Text> = ["Paddock", "Starting", "Grown", "Eaten"]
-  if projection.farm.silage is not none { headings.push("Cut") }
-  var rows: List<List<Text>> = [headings + ["Remaining", "Residual"]]
-  for paddock in projection.paddocks {
-    rows.push(balance_row(paddock.name, [paddock], projection.farm, places))
+  var headings: List<Text> = ["Paddock"], alignments: List<unicode.Align> = [:left]
+  for column in layout.columns {
+    headings.push(column.heading)
+    alignments.push(:right)
   }
 
-  rows.push(balance_row(names.total, projection.paddocks, projection.farm, places))
-  unicode.format_table(rows, [:left, :right, :right, :right, :right, :right, :right])
+  var rows: List<List<Text>> = [headings]
+  for paddock in projection.paddocks {
+    row = balance_row(paddock.name, [paddock], layout.columns, places)
+    prove shows_balance(row, [paddock], projection.farm, places)
+    rows.push(row)
+  }
+
+  rows.push(balance_row(names.total, projection.paddocks, layout.columns, places))
+  unicode.format_table(rows, alignments)
 }
 
 fn silage_balance(projection: Projection, places: Places) -> Text {
@@ -369,23 +419,22 @@ pub fn write(projection: Projection) -> Text {
 
   runs = silage.runs_of(projection.store.meals)
   places = places_needed(projection, runs)
-  need = kg(projection.farm.daily_need, places)
-  has_silage = projection.farm.silage is not none
-  var parts: List<Text> = [
-    "From {projection.first_day} to {projection.today}, the herd needs {need} kg a day.\n{verdict(projection, places)}",
-    "Moves\n{moves(projection, places)}",
-  ]
-  if has_silage {
-    parts.push("Cuts\n{cuts(projection, places)}")
-    parts.push("Silage fed\n{silage_fed(runs, places)}")
-  }
-
-  parts.push("Shortfalls\n{shortfalls(projection, places)}")
-  parts.push("Grass, in kg\n{balance(projection, places)}")
   proof total_fits(runs, run => run.amount, places)
-  if has_silage {
-    parts.push("Silage, in kg\n{silage_balance(projection, places)}")
+  layout = layout_for(projection.farm)
+  need = kg(projection.farm.daily_need, places)
+  var text = "From {projection.first_day} to {projection.today}, the herd needs {need} kg a day.\n"
+  text.add(verdict(projection, layout, places))
+  for section in layout.sections {
+    text.add("\n{section.heading}\n")
+    text.add(match section {
+      :moves => moves(projection, places)
+      :cuts => cuts(projection, places)
+      :silage_fed => silage_fed(runs, places)
+      :shortfalls => shortfalls(projection, places)
+      :grass_balance => grass_balance(projection, layout, places)
+      :silage_balance => silage_balance(projection, places)
+    })
   }
 
-  parts.join("\n")
+  text
 }
